@@ -1,0 +1,48 @@
+// The file of pages, and the committed pages that haven't been written to it yet.
+import io
+import ./damage { Damaged }
+import ./page { Page, PageNumber, page_size }
+
+pub const block_size = page_size + damage.checksum_size
+
+pub type Pages = Map<PageNumber, Page>
+
+pub type PageFile { file: io.File, pub readonly unwritten: Pages }
+
+pub fn PageFile.new(take file: io.File) -> PageFile { PageFile { file, unwritten: Map() } }
+
+fn offset_of(number: PageNumber) -> Int { Int(number) * block_size }
+
+pub fn PageFile.damage_at(self, number: PageNumber) -> Damaged {
+  Damaged { file: @file.name, offset: offset_of(number) }
+}
+
+pub fn PageFile.read(self, number: PageNumber) -> Page {
+  if @unwritten.get(number) is some(page) { return page }
+
+  block = @file.read_exact(offset_of(number), block_size) else fail @damage_at(number)
+  contents = damage.unsealed(block, number) else fail @damage_at(number)
+  copy contents
+}
+
+// Reads see these pages from now on. The caller must have made them recoverable.
+pub fn PageFile.stage(edit self, take pages: Pages) {
+  if @unwritten.is_empty() {
+    @unwritten = pages
+  } else {
+    for number, page in pages { @unwritten[number] = page }
+  }
+}
+
+// Cuts the file to its first `trusted_pages` pages, and then writes the staged pages durably. If a
+// file grew during a sync that failed, writing over the new blocks doesn't save them, but cutting
+// them off and adding them again does.
+pub fn PageFile.flush(edit self, trusted_pages: PageNumber) {
+  if @file.size() > offset_of(trusted_pages) { @file.resize(offset_of(trusted_pages)) }
+  for number in @unwritten.keys().sorted() {
+    @file.write_at(offset_of(number), damage.sealed(@unwritten[number], number))
+  }
+
+  @file.sync()
+  @unwritten.clear()
+}
