@@ -1,0 +1,48 @@
+// What the logs say about past commits, as plain values.
+import bytes { Bytes }
+import ./page { PageNumber }
+
+// Commit 0 is the empty store. A number is never used again, even if a rewind discards its commit.
+pub type CommitNumber = Size
+
+pub data Commit { number: CommitNumber, time: Moment, page_count: PageNumber, note: Text }
+
+// Some bytes in a log. A log is known by the commit that its interval starts from.
+pub data Extent { log: CommitNumber, at: Size, size: Size, checksum: u32 }
+
+// What a commit saved of the version of a page that it replaced.
+pub type Earlier =
+  | new_page  // There was none.
+  | image(Extent)
+  | already_saved  // This isn't the page's first change in its interval.
+
+pub data PageChange { earlier: Earlier, redo: Extent }
+
+// One commit in a log. `end` is the offset at which the next entry starts.
+pub data Entry { commit: Commit, pages: Map<PageNumber, PageChange>, end: Size = 0 }
+
+pub Entry is Bytes {
+  is_saved = true
+  skip end
+}
+
+// An unbroken run of commits. `base` is the last commit before an interval, and the entries go on
+// from there, through that interval and perhaps later ones.
+pub data History { base: Commit, entries: List<Entry> = [] }
+
+// A position counts entries, so 0 is the base.
+pub fn History.commit_at(self, position: Size) -> read Commit {
+  if position == 0 { @base } else { @entries[position - 1].commit }
+}
+
+pub fn History.latest(self) -> read Commit { @commit_at(@entries.size) }
+
+pub fn History.end_at(self, position: Size) -> Size {
+  if position == 0 { 0 } else { @entries[position - 1].end }
+}
+
+pub fn History.end(self) -> Size { @end_at(@entries.size) }
+
+pub fn History.has_changed(self, page: PageNumber) -> Bool {
+  @entries.any(entry => entry.pages.has(page))
+}

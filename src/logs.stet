@@ -1,0 +1,174 @@
+// The log files. Each interval has one, with an entry for each commit:
+//
+//   locator   the offset, size and checksum of the index
+//   body      each changed page's redo, after its earlier image if this commit has to save one
+//   index     the commit, and the offset, size and checksum of each part of the body
+//
+// So the history can be read without the bodies, and a rewind reads only the parts that it needs.
+import bytes { Bytes }
+import io
+import ./damage { Damaged, checksum }
+import ./history { Commit, CommitNumber, Earlier, Entry, Extent, History, PageChange }
+import ./page { Page, Patch, blank_page, patched, patches_between }
+import ./page_file { PageFile, Pages }
+
+const locator_size = 20
+
+// `checksum` is that of the whole page after the change.
+data Redo { patches: List<Patch>, checksum: u32 }
+
+Redo is Bytes { is_saved = true }
+
+pub fn path(folder: Path, log: CommitNumber) -> Path { "{folder}/{log.zero_pad(12)}.log" }
+
+// Adds a commit to its interval's log. It's durable when this returns.
+pub fn append(
+  folder: Path,
+  interval: History,
+  commit: Commit,
+  before: PageFile,
+  after: Pages,
+) -> Entry {
+  (entry, encoded) = encode_entry(interval, commit, before, after)
+  var log = io.open_appender(path(folder, interval.base.number))
+  if log.size != interval.end() { fail log.file.error(:changed) }
+
+  log.add(encoded)
+  log.sync()
+  entry
+}
+
+fn encode_entry(
+  interval: History,
+  commit: Commit,
+  before: PageFile,
+  after: Pages,
+) -> (Entry, List<u8>) {
+  var out = Encoder { log: interval.base.number, start: interval.end() }
+  var entry = Entry { commit, pages: Map() }
+  for number, page in after {
+    is_new = number >= interval.latest().page_count
+    replaced = if is_new { blank_page() } else { before.read(number) }
+    earlier: Earlier = if is_new {
+      :new_page
+    } else if interval.has_changed(number) {
+      :already_saved
+    } else {
+      :image(out.add(replaced))
+    }
+
+    redo = Redo { patches: patches_between(replaced, page), checksum: checksum(page) }
+    entry.pages[number] = PageChange { earlier, redo: out.add(bytes.encode(redo)) }
+  }
+
+  index = out.add(bytes.encode(entry))
+  entry.end = index.at + index.size
+  (entry, out.finish(index))
+}
+
+type Encoder {
+  log: CommitNumber,
+  start: Size,
+  encoded: List<u8> = List.filled(locator_size, u8(0)),
+}
+
+fn Encoder.add(edit self, contents: [u8]) -> Extent {
+  at = @start + @encoded.size
+  @encoded.extend(contents)
+  Extent { log: @log, at, size: contents.size, checksum: checksum(contents) }
+}
+
+fn Encoder.finish(take self, index: Extent) -> List<u8> {
+  @encoded.store_le64(0, u64(index.at))
+  @encoded.store_le64(8, u64(index.size))
+  @encoded.store_le32(16, index.checksum)
+  take @encoded
+}
+
+// One log, open for reading.
+type LogFile { log: CommitNumber, file: io.File, size: Size }
+
+fn LogFile.open(folder: Path, log: CommitNumber) -> LogFile {
+  file = io.open(path(folder, log))
+  LogFile { log, size: file.size(), file }
+}
+
+// Returns none if the bytes are missing or wrong.
+fn LogFile.read(self, extent: Extent) -> List<u8>? {
+  if extent.at + extent.size > @size { return none }
+
+  contents = try @file.read_exact(extent.at, extent.size)
+  if checksum(contents) == extent.checksum { contents } else { none }
+}
+
+fn LogFile.entry_at(self, start: Size) -> Entry? {
+  locator = try @file.read_exact(start, locator_size)
+  at = try Size.of(locator.load_le64(0))
+  size = try Size.of(locator.load_le64(8))
+  if at < start + locator_size { return none }
+
+  index = try @read(Extent { log: @log, at, size, checksum: locator.load_le32(16) })
+  var entry = try bytes.try_decode<Entry>(index)
+  entry.end = at + size
+  entry
+}
+
+fn LogFile.has_body_of(self, entry: Entry) -> Bool {
+  for _, change in entry.pages {
+    if @read(change.redo) is none { return false }
+    if change.earlier is :image(image) and @read(image) is none { return false }
+  }
+
+  true
+}
+
+// Reads an interval as far as a commit that's known to be in it.
+pub fn read_interval(folder: Path, base: Commit, through: CommitNumber) -> History {
+  log = LogFile.open(folder, base.number)
+  var interval = History { base }
+  while interval.latest().number != through {
+    offset = interval.end()
+    interval.entries.push(log.entry_at(offset) else fail Damaged { file: log.file.name, offset })
+  }
+
+  interval
+}
+
+// Reads the whole commits that a crash left after those in `interval`. It stops at a torn one, and
+// at one that a rewind discarded, which has a number below `next_number`.
+pub fn read_tail(folder: Path, interval: History, next_number: CommitNumber) -> List<Entry> {
+  log = LogFile.open(folder, interval.base.number)
+  var tail = List<Entry>(), offset = interval.end()
+  while log.entry_at(offset) is some(entry) {
+    if entry.commit.number != next_number + tail.size or not log.has_body_of(entry) { break }
+    offset = entry.end
+    tail.push(entry)
+  }
+
+  tail
+}
+
+// Starts from the page as it was before the change `first`, and replays the redo onto it.
+pub fn rebuild_page(folder: Path, first: PageChange, replay: [Extent]) -> Page {
+  var page = match first.earlier {
+    :new_page => blank_page()
+    :image(image) => Page.of(read(folder, image)) else fail damage_at(folder, image)
+    :already_saved => fail damage_at(folder, first.redo)
+  }
+
+  for extent in replay {
+    redo = bytes.try_decode<Redo>(read(folder, extent)) else fail damage_at(folder, extent)
+    page = patched(page, redo.patches)
+    if checksum(page) != redo.checksum { fail damage_at(folder, extent) }
+  }
+
+  page
+}
+
+fn read(folder: Path, extent: Extent) -> List<u8> {
+  LogFile.open(folder, extent.log).read(extent) else fail damage_at(folder, extent)
+}
+
+fn damage_at(folder: Path, extent: Extent) -> Damaged {
+  Damaged { file: path(folder, extent.log).display(), offset: extent.at }
+}

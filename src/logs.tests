@@ -1,0 +1,54 @@
+import system { FakeDisk }
+import ./page { page_size }
+
+with Fs, Disk, FileInfo, FileControl = FakeDisk.new()
+
+fn filled(byte: Int) -> Page { List.filled(page_size, u8(byte)) }
+
+fn numbered(number: CommitNumber, page_count: u32) -> Commit {
+  Commit { number, time: Moment.epoch(), page_count, note: "" }
+}
+
+// Page 0 exists at commit 4. Commits 5 and 6 fill pages 0 and 1 with their own numbers.
+fn two_commits() -> History {
+  var pages = PageFile(io.open_to_write("pages")), interval = History { base: numbered(4, 1) }
+  pages.stage(Map.of_pairs([(u32(0), filled(4))]))
+  for number in 5..=6 {
+    changed: Pages = Map.of_pairs([(u32(0), filled(number)), (1, filled(number))])
+    interval.entries.push(append(".", interval, numbered(number, 2), pages, changed))
+    pages.stage(changed)
+  }
+
+  interval
+}
+
+test "an interval reads back as it was written" {
+  interval = two_commits()
+  expect read_interval(".", interval.base, 6) == interval
+  expect read_interval(".", interval.base, 7) fails Damaged { .. }
+}
+
+test "only the first change to a page that existed saves an image" {
+  [first, second] = two_commits().entries else panic("there are two")
+  expect first.pages[0].earlier is :image(_) and first.pages[1].earlier is :new_page
+  expect second.pages.all((_, change) => change.earlier is :already_saved)
+
+  expect rebuild_page(".", first.pages[0], []) == filled(4)
+  expect rebuild_page(".", first.pages[0], [first.pages[0].redo]) == filled(5)
+  expect rebuild_page(".", first.pages[1], [first.pages[1].redo, second.pages[1].redo]) == filled(6)
+}
+
+test "a commit that's torn in its locator, body or index is left out of the tail" {
+  interval = two_commits()
+  start = History { base: interval.base }
+  expect read_tail(".", start, 5) == interval.entries
+
+  file = io.open_to_write(path(".", 4))
+  at = each(interval.end_at(1), interval.end_at(1) + 100, interval.end() - 1)
+  if each(true, false) { file.resize(at) } else { file.write_at(at, "?") }
+  expect read_tail(".", start, 5) == interval.entries[..1]
+}
+
+test "commits that a rewind discarded aren't a tail" {
+  expect read_tail(".", History { base: two_commits().base }, 7).is_empty()
+}
