@@ -29,6 +29,9 @@ pub fn append(
   before: PageFile,
   after: Pages,
 ) -> Entry {
+  claim if succeeds { io.Appender.sync returned _ }
+  claim before io.Appender.sync(_) { io.Appender.add returned _ }
+
   (entry, encoded) = encode_entry(interval, commit, before, after)
   var log = io.open_appender(path(folder, interval.base.number))
   if log.size != interval.end() { fail log.file.error(:changed) }
@@ -83,6 +86,22 @@ fn Encoder.finish(take self, index: Extent) -> List<u8> {
   @encoded.store_le64(8, u64(index.size))
   @encoded.store_le32(16, index.checksum)
   take @encoded
+}
+
+// Removes a torn or discarded end from a log, if it has one.
+pub fn cut(log: Path, size: Size) {
+  file = io.open_to_write(log, create: false)
+  if file.size() > size {
+    file.resize(size)
+    file.sync()
+  }
+}
+
+// Replaces a log with a copy of its first bytes. If a writer died just after a failed sync, its
+// entry reads back though it isn't on the disk, and no later sync would save it.
+pub fn rewrite(log: Path, size: Size) {
+  file = io.open(log)
+  io.save_with(log, add => file.read_with(max_bytes: size, piece => add(piece)))
 }
 
 // One log, open for reading.

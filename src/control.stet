@@ -1,0 +1,37 @@
+// The control file, which says what the other files hold. It's small, and is replaced in one step.
+import bytes { Bytes }
+import io
+import ./damage { Damaged }
+import ./history { Commit, CommitNumber }
+
+pub data Control {
+  // The commit that each retained interval starts from, oldest first.
+  bases: List<Commit>,
+  // The latest commit that's safely in the page file, and where it ends in the newest log.
+  checkpoint: Commit,
+  log_size: Size,
+  // The number for the first commit after the checkpoint.
+  next_number: CommitNumber,
+} where bases.size > 0
+
+Control is Bytes { is_saved = true }
+
+pub fn Control.new(now: Moment) -> Control {
+  empty = Commit { number: 0, time: now, page_count: 0, note: "" }
+  Control { bases: [empty], checkpoint: empty, log_size: 0, next_number: 1 }
+}
+
+pub fn Control.newest_base(self) -> read Commit { @bases[@bases.size - 1] }
+
+pub fn path(folder: Path) -> Path { "{folder}/control" }
+
+pub fn load(folder: Path) -> Control {
+  block = io.read(path(folder))
+  problem = Damaged { file: path(folder).display(), offset: 0 }
+  contents = damage.unsealed(block) else fail problem
+  bytes.try_decode<Control>(contents) else fail problem
+}
+
+pub fn save(folder: Path, control: Control) {
+  io.save(path(folder), damage.sealed(bytes.encode(control)))
+}

@@ -1,0 +1,113 @@
+// The engine. A store is a folder with a control file, a file of pages and a log for each interval.
+// A Store reads one, and a Writer also changes it.
+part writing
+
+import file_trees
+import io
+import ./control { Control }
+import ./draft { Draft }
+import ./history { Commit, CommitNumber, History }
+import ./logs
+import ./node { Record }
+import ./page_file { PageFile, Pages }
+import ./plan { Recipes }
+import ./tree { Changes }
+
+pub table Refusal | message: Str {
+  no_store        | "there's no store in that folder"
+  already_a_store | "there's already a store in that folder"
+  folder_in_use   | "that folder has other files in it"
+  must_reopen     | "an earlier write failed, so the store has to be opened again"
+}
+
+// Holds its lock until it's dropped.
+pub type Store {
+  folder: Path,
+  lock: io.Lock,
+  control: Control,
+  pages: PageFile,
+  pub readonly latest: Commit,
+}
+
+type Access = reading | writing
+
+fn pages_path(folder: Path) -> Path { "{folder}/pages" }
+
+pub fn create(folder: Path, now: Moment) {
+  io.make_folders(folder)
+  _lock = io.lock("{folder}/")
+  if io.exists(control.path(folder)) { fail Refusal.already_a_store }
+  if not io.list(folder).all(may_be_left_by_create) { fail Refusal.folder_in_use }
+
+  _ = io.open_to_write(pages_path(folder))
+  _ = io.open_to_write(logs.path(folder, 0))
+  control.save(folder, Control(now))
+}
+
+fn may_be_left_by_create(entry: io.Entry) -> Bool {
+  file_trees.is_unfinished(entry.name) or (entry.stat.kind is :file and entry.stat.size == 0)
+}
+
+// Waits for any Writer. Other readers can go on meanwhile.
+pub fn Store.open(folder: Path) -> Store { load(folder, :reading) }
+
+fn load(folder: Path, access: Access) -> Store {
+  if not io.exists(control.path(folder)) { fail Refusal.no_store }
+
+  lock = io.lock("{folder}/", shared: access is :reading)
+  saved = control.load(folder)
+  file = match access {
+    :reading => io.open(pages_path(folder))
+    :writing => io.open_to_write(pages_path(folder), create: false)
+  }
+
+  var store = Store {
+    folder,
+    lock,
+    latest: saved.checkpoint,
+    control: saved,
+    pages: PageFile(file),
+  }
+
+  if io.stat(store.newest_log()) is some(log) and log.size > store.control.log_size {
+    store.recover_tail()
+  }
+
+  store
+}
+
+fn Store.newest_log(self) -> Path { logs.path(@folder, @control.newest_base().number) }
+
+fn Store.newest_interval(self) -> History {
+  logs.read_interval(@folder, @control.newest_base(), @latest.number)
+}
+
+// Takes in the commits after the checkpoint, whose pages may be missing or torn. They're only
+// rebuilt in memory, so reading still works on a full disk.
+fn Store.recover_tail(edit self) {
+  var interval = @newest_interval()
+  tail = logs.read_tail(@folder, interval, @control.next_number)
+  if tail.is_empty() { return }
+
+  io.sync(@newest_log())  // Otherwise a power cut could take back a commit that we've shown.
+  checkpointed = interval.entries.size
+  interval.entries.append(tail)
+  @pages.stage(@rebuild(plan.recipes(interval, checkpointed, interval.entries.size)))
+  @latest = interval.latest()
+}
+
+fn Store.rebuild(self, recipes: Recipes) -> Pages {
+  var pages = Pages()
+  for number, recipe in recipes {
+    pages[number] = logs.rebuild_page(@folder, recipe.first, recipe.replay)
+  }
+
+  pages
+}
+
+fn Store.draft(self) -> Draft { Draft(@pages, @latest.page_count) }
+
+pub fn Store.get(self, key: Str) -> Text? { tree.get(@draft(), key) }
+
+// Returns the records whose keys start with the prefix, in order.
+pub fn Store.list(self, prefix: Str = "") -> List<Record> { tree.list(@draft(), prefix) }

@@ -1,0 +1,74 @@
+// Commits and checkpoints. A commit is durable once it's in the log. Its pages wait in memory until
+// a checkpoint writes them, and if that never comes, the next open rebuilds them.
+part of store
+
+pub type Writer {
+  pub readonly store: Store,
+  interval: History,
+  // Set while the files are being changed, so it stays set if that fails halfway.
+  is_in_doubt: Bool = false,
+}
+
+// Waits until nobody else has the store open, and then clears up after any crash.
+pub fn Writer.open(folder: Path) -> Writer {
+  var store = load(folder, :writing)
+  io.sync(folder)  // Whoever saved the control file may have died before it was durable.
+  if store.is_ahead_of_checkpoint() {
+    end = store.newest_interval().end()
+    logs.rewrite(store.newest_log(), end)
+    store.write_checkpoint(end)
+  }
+
+  store.tidy()
+  Writer { interval: store.newest_interval(), store }
+}
+
+// Makes all the changes or none. If it fails, only opening the store again can tell which.
+pub fn Writer.commit(edit self, changes: Changes, now: Moment, note: Str = "") -> Commit {
+  claim if succeeds { logs.append returned _ }
+
+  var pages = @store.draft()
+  tree.apply(edit pages, changes)
+  commit = Commit { number: @store.next_number(), time: now, page_count: pages.page_count, note }
+  changed = pages.into_changed_pages()
+
+  @begin_write()
+  @interval.entries.push(logs.append(@store.folder, @interval, commit, @store.pages, changed))
+  @store.pages.stage(changed)
+  @store.latest = commit
+  @is_in_doubt = false
+  commit
+}
+
+// Writes the committed pages to the page file, which makes the next open quicker.
+pub fn Writer.checkpoint(edit self) {
+  @begin_write()
+  if @store.is_ahead_of_checkpoint() { @store.write_checkpoint(@interval.end()) }
+  @is_in_doubt = false
+}
+
+fn Writer.begin_write(edit self) {
+  if @is_in_doubt { fail Refusal.must_reopen }
+  @is_in_doubt = true
+}
+
+fn Store.is_ahead_of_checkpoint(self) -> Bool { @latest.number != @control.checkpoint.number }
+
+fn Store.next_number(self) -> CommitNumber { max(@control.next_number, @latest.number + 1) }
+
+fn Store.write_checkpoint(edit self, log_size: Size) {
+  @pages.flush(@control.checkpoint.page_count)
+  @save_control(Control { ..@control, checkpoint: @latest, log_size, next_number: @next_number() })
+}
+
+fn Store.save_control(edit self, take next: Control) {
+  control.save(@folder, next)
+  @control = next
+}
+
+// Removes whatever in the logs the control file doesn't account for.
+fn Store.tidy(self) {
+  require not @is_ahead_of_checkpoint()
+
+  logs.cut(@newest_log(), @control.log_size)
+}
