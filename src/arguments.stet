@@ -1,5 +1,6 @@
 // The command line. The comments beside fields and cases are the text of --help.
 import cli
+import ./policy { Policy }
 
 // A store of settings that can rewind itself to a recent commit.
 pub data Arguments {
@@ -10,7 +11,7 @@ pub data Arguments {
 pub Arguments is cli.Cli { folder as "STORE", command as "COMMAND" }
 
 pub type Command =
-  | init                                     // make an empty store
+  | init(Policy)                             // make an empty store
   | set(key: Text, value: Text, Committing)  // set one record
   | delete(key: Text, Committing)            // delete one record
   | apply(file: cli.FileOrDash, Committing)  // commit a JSON object of values, where null deletes

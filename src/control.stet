@@ -3,8 +3,10 @@ import bytes { Bytes }
 import io
 import ./damage { Damaged }
 import ./history { Commit, CommitNumber }
+import ./policy { Policy }
 
 pub data Control {
+  policy: Policy,
   // The commit that each retained interval starts from, oldest first.
   bases: List<Commit>,
   // The latest commit that's safely in the page file, and where it ends in the newest log.
@@ -16,9 +18,9 @@ pub data Control {
 
 Control is Bytes { is_saved = true }
 
-pub fn Control.new(now: Moment) -> Control {
+pub fn Control.new(policy: Policy, now: Moment) -> Control {
   empty = Commit { number: 0, time: now, page_count: 0, note: "" }
-  Control { bases: [empty], checkpoint: empty, log_size: 0, next_number: 1 }
+  Control { policy, bases: [empty], checkpoint: empty, log_size: 0, next_number: 1 }
 }
 
 pub fn Control.newest_base(self) -> read Commit { @bases[@bases.size - 1] }

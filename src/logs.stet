@@ -19,7 +19,14 @@ data Redo { patches: List<Patch>, checksum: u32 }
 
 Redo is Bytes { is_saved = true }
 
-pub fn path(folder: Path, log: CommitNumber) -> Path { "{folder}/{log.zero_pad(12)}.log" }
+pub fn path(folder: Path, log: CommitNumber) -> Path { "{folder}/{file_name(log)}" }
+
+fn file_name(log: CommitNumber) -> Text { "{log.zero_pad(12)}.log" }
+
+fn log_named(name: Str) -> CommitNumber? {
+  log = try CommitNumber.of(try name.trim_suffix(".log").to_int())
+  if name == file_name(log) { log } else { none }
+}
 
 // Adds a commit to its interval's log. It's durable when this returns.
 pub fn append(
@@ -94,6 +101,15 @@ pub fn cut(log: Path, size: Size) {
   if file.size() > size {
     file.resize(size)
     file.sync()
+  }
+}
+
+// A log that a power cut brings back is only removed again, so this needn't be durable.
+pub fn remove_all_but(folder: Path, kept: Set<CommitNumber>) {
+  for name in io.list_names(folder) {
+    if log_named(name) is some(log) and not kept.has(log) {
+      io.remove(path(folder, log), durable: false)
+    }
   }
 }
 

@@ -19,8 +19,8 @@ data BadInput { message: Text }
 // Returns what to print, so that the store isn't locked while a slow reader takes the output.
 fn run(folder: Path, command: Command) -> Text {
   match command {
-    :init => {
-      store.create(folder, Clock.now())
+    :init(policy) => {
+      store.create(folder, policy, Clock.now())
       "commit 0"
     }
     :set(key, value, options) => commit(folder, Map.of_pairs([(key, some(value))]), options.note)

@@ -1,6 +1,6 @@
 // These tests run the real main on a simulated machine.
 import server/scenarios {
-  CommandResult, check_all_or_nothing, check_concurrent, run_command, start_command,
+  CommandResult, check_all_or_nothing, check_concurrent, run_command, start_command, wait,
 }
 import ./workload { numbered }
 
@@ -19,9 +19,9 @@ fn batch(first: Int, end: Int, letter: Str) -> Text {
   json.encode(numbered(first, end, letter.repeat(900)))
 }
 
-fn with_store(scene: fn()) {
+fn with_store(options: Str = "", scene: fn()) {
   scenarios.run(main, autostart: false, () => {
-    expect output_of("db init") == "commit 0\n"
+    expect output_of("db init {options}") == "commit 0\n"
     scene()
   })
 }
@@ -51,6 +51,10 @@ test "mistakes are refused, and commit nothing" with scenarios {
       expect run_command("db apply -", input: input).exit_code == 2
     }
 
+    for option in ["--interval 0s", "--interval-commits 0", "--keep 0s"] {
+      expect run_command("other init {option}").exit_code == 2
+    }
+
     expect output_of("db set a b") == "commit 1\n"
     expect output_of("--help").contains("usage")
   })
@@ -63,6 +67,15 @@ test "whatever fails, a store is made or it isn't" with scenarios {
 test "whatever fails, a commit is whole or isn't made" with scenarios {
   with_store(() => {
     _ = output_of("db apply -", batch(0, 6, "a"))
+    check_all_or_nothing("db apply -", input: batch(4, 10, "b"), reads: ["db list"])
+  })
+}
+
+test "whatever fails as an interval starts and others expire, a commit is whole or isn't made"
+    with scenarios {
+  with_store("--keep 1h", () => {
+    _ = output_of("db apply -", batch(0, 6, "a"))
+    wait(2h)
     check_all_or_nothing("db apply -", input: batch(4, 10, "b"), reads: ["db list"])
   })
 }

@@ -11,6 +11,7 @@ import ./logs
 import ./node { Record }
 import ./page_file { PageFile, Pages }
 import ./plan { Recipes }
+import ./policy { Policy }
 import ./tree { Changes }
 
 pub table Refusal | message: Str {
@@ -33,7 +34,7 @@ type Access = reading | writing
 
 fn pages_path(folder: Path) -> Path { "{folder}/pages" }
 
-pub fn create(folder: Path, now: Moment) {
+pub fn create(folder: Path, policy: Policy, now: Moment) {
   io.make_folders(folder)
   _lock = io.lock("{folder}/")
   if io.exists(control.path(folder)) { fail Refusal.already_a_store }
@@ -41,7 +42,7 @@ pub fn create(folder: Path, now: Moment) {
 
   _ = io.open_to_write(pages_path(folder))
   _ = io.open_to_write(logs.path(folder, 0))
-  control.save(folder, Control(now))
+  control.save(folder, Control(policy, now))
 }
 
 fn may_be_left_by_create(entry: io.Entry) -> Bool {

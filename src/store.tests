@@ -6,8 +6,8 @@ with Fs, Disk, FileInfo, FileControl = FakeDisk.new()
 
 fn minute(number: Int) -> Moment { Moment.epoch() + 1m * number }
 
-fn new_writer() -> Writer {
-  create("db", minute(0))
+fn new_writer(policy: Policy = Policy {}) -> Writer {
+  create("db", policy, minute(0))
   Writer.open("db")
 }
 
@@ -83,4 +83,29 @@ test "a store is never made over other files, even a store that has lost its con
 
   io.remove("db/control")
   expect new_writer() fails Refusal.folder_in_use
+}
+
+fn image_count(interval: History) -> Int {
+  interval.entries.sum(entry => entry.pages.count((_, change) => change.earlier is :image(_)))
+}
+
+test "a page that changes at every commit has one image in each interval" {
+  _ = new_writer()
+  for minutes in 0..15 { _ = commit_at(minutes, numbered(0, 1, "{minutes}")) }
+
+  bases = control.load("db").bases
+  expect bases.map(base => Int(base.number)) == [0, 5, 10]
+
+  // The page is new in the first interval, so it has no earlier image there.
+  expect bases.map(base => image_count(logs.read_interval("db", base, base.number + 5)))
+    == [0, 1, 1]
+}
+
+test "expired logs are removed, and other people's files aren't" {
+  _ = new_writer(Policy { keep: 25m })
+  io.save("db/1.log", "mine")
+  for step in 1..=9 { _ = commit_at(10 * step, numbered(0, 1, "{step}")) }
+
+  expect io.list_names("db").join(" ")
+    == "000000000006.log 000000000007.log 000000000008.log 1.log control pages"
 }

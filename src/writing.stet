@@ -33,6 +33,7 @@ pub fn Writer.commit(edit self, changes: Changes, now: Moment, note: Str = "") -
   changed = pages.into_changed_pages()
 
   @begin_write()
+  if @store.control.policy.is_over(@interval, now) { @start_interval(now) }
   @interval.entries.push(logs.append(@store.folder, @interval, commit, @store.pages, changed))
   @store.pages.stage(changed)
   @store.latest = commit
@@ -45,6 +46,18 @@ pub fn Writer.checkpoint(edit self) {
   @begin_write()
   if @store.is_ahead_of_checkpoint() { @store.write_checkpoint(@interval.end()) }
   @is_in_doubt = false
+}
+
+// The checkpoint comes first, so that recovery never needs any log but the newest.
+fn Writer.start_interval(edit self, now: Moment) {
+  if @store.is_ahead_of_checkpoint() { @store.write_checkpoint(@interval.end()) }
+  _ = io.open_to_write(logs.path(@store.folder, @store.latest.number))
+
+  bases = @store.control.bases + [@store.latest]
+  expired = @store.control.policy.expired_count(bases, now)
+  @store.save_control(Control { ..@store.control, bases: bases[expired..], log_size: 0 })
+  @store.tidy()
+  @interval = History { base: @store.latest }
 }
 
 fn Writer.begin_write(edit self) {
@@ -71,4 +84,5 @@ fn Store.tidy(self) {
   require not @is_ahead_of_checkpoint()
 
   logs.cut(@newest_log(), @control.log_size)
+  logs.remove_all_but(@folder, Set.of(@control.bases.map(base => base.number)))
 }
