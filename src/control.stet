@@ -14,6 +14,8 @@ pub data Control {
   log_size: Size,
   // The number for the first commit after the checkpoint.
   next_number: CommitNumber,
+  // While this is set, the page file may be a mix of two commits.
+  rewinding_to: CommitNumber? = none,
 } where bases.size > 0
 
 Control is Bytes { is_saved = true }
@@ -27,11 +29,12 @@ pub fn Control.newest_base(self) -> read Commit { @bases[@bases.size - 1] }
 
 pub fn path(folder: Path) -> Path { "{folder}/control" }
 
+pub fn damage_in(folder: Path) -> Damaged { Damaged { file: path(folder).display(), offset: 0 } }
+
 pub fn load(folder: Path) -> Control {
   block = io.read(path(folder))
-  problem = Damaged { file: path(folder).display(), offset: 0 }
-  contents = damage.unsealed(block) else fail problem
-  bytes.try_decode<Control>(contents) else fail problem
+  contents = damage.unsealed(block) else fail damage_in(folder)
+  bytes.try_decode<Control>(contents) else fail damage_in(folder)
 }
 
 pub fn save(folder: Path, control: Control) {

@@ -46,3 +46,30 @@ pub fn History.end(self) -> Size { @end_at(@entries.size) }
 pub fn History.has_changed(self, page: PageNumber) -> Bool {
   @entries.any(entry => entry.pages.has(page))
 }
+
+// Where to rewind to: a commit, or the latest one that was made at or before a time.
+pub type Target = commit(Int) | time(Moment)
+
+pub fn Target.accepts(self, candidate: Commit) -> Bool {
+  match self {
+    :commit(number) => candidate.number == number
+    :time(moment) => candidate.time <= moment
+  }
+}
+
+// If the clock has jumped, this is the choice that discards the fewest commits.
+pub fn History.position_of(self, target: Target) -> Size? {
+  claim if result is some(position) {
+    position <= @entries.size and target.accepts(@commit_at(position))
+  } else {
+    not target.accepts(@base)
+  }
+
+  claim every entry in @entries[(result else 0)..] { not target.accepts(entry.commit) }
+
+  if @entries.find_last_where(entry => target.accepts(entry.commit)) is some(index) {
+    return index + 1
+  }
+
+  if target.accepts(@base) { 0 } else { none }
+}

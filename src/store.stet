@@ -1,12 +1,12 @@
 // The engine. A store is a folder with a control file, a file of pages and a log for each interval.
 // A Store reads one, and a Writer also changes it.
-part writing
+part writing, rewinding
 
 import file_trees
 import io
 import ./control { Control }
 import ./draft { Draft }
-import ./history { Commit, CommitNumber, History }
+import ./history { Commit, CommitNumber, History, Target }
 import ./logs
 import ./node { Record }
 import ./page_file { PageFile, Pages }
@@ -49,8 +49,19 @@ fn may_be_left_by_create(entry: io.Entry) -> Bool {
   file_trees.is_unfinished(entry.name) or (entry.stat.kind is :file and entry.stat.size == 0)
 }
 
-// Waits for any Writer. Other readers can go on meanwhile.
-pub fn Store.open(folder: Path) -> Store { load(folder, :reading) }
+// Waits for any Writer, and finishes a rewind that was killed. Other readers can go on meanwhile.
+pub fn Store.open(folder: Path) -> Store {
+  claim if succeeds { not result.owes_rewind() }
+
+  store = load(folder, :reading)
+  if not store.owes_rewind() { return store }
+
+  _ = take store  // The Writer would wait for this lock.
+  writer = Writer.open(folder)
+  take writer.store
+}
+
+fn Store.owes_rewind(self) -> Bool { @control.rewinding_to is not none }
 
 fn load(folder: Path, access: Access) -> Store {
   if not io.exists(control.path(folder)) { fail Refusal.no_store }

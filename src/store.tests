@@ -1,6 +1,7 @@
+import random
 import system { FakeDisk }
 import ./damage { Damaged }
-import ./workload { numbered }
+import ./workload { Model, apply_to_model, numbered, random_changes, records_of }
 
 with Fs, Disk, FileInfo, FileControl = FakeDisk.new()
 
@@ -108,4 +109,139 @@ test "expired logs are removed, and other people's files aren't" {
 
   expect io.list_names("db").join(" ")
     == "000000000006.log 000000000007.log 000000000008.log 1.log control pages"
+}
+
+fn rewind_to(number: Int) -> Work { Writer.open("db").rewind(:commit(number)) }
+
+// A full copy of the store at one commit.
+data Snapshot { number: Int, minutes: Int, model: Model, page_file: List<u8> }
+
+test "commits and rewinds agree with a full copy of every commit" (seed: u32) {
+  _ = new_writer(Policy { keep: 20m })
+  var rng = random.new(seed), now = 0, issued = 0
+  var past: List<Snapshot> = [Snapshot { number: 0, minutes: 0, model: Map(), page_file: [] }]
+  for _ in 0..25 {
+    now += [0, 0, 1, 2, 9][rng.below(5)]
+    if rng.below(4) > 0 {
+      changes = random_changes(edit rng)
+      var model = copy past[past.size - 1].model
+      apply_to_model(edit model, changes)
+      issued += 1
+      expect commit_at(now, changes) == issued
+      past.push(Snapshot { number: issued, minutes: now, model, page_file: io.read("db/pages") })
+    } else {
+      oldest = Store.open("db").oldest().number
+      expect oldest <= (past.last_where(each => each.minutes <= now - 20)?.number else 0)
+
+      chosen = rng.below(past.size)
+      if past[chosen].number < oldest {
+        expect rewind_to(past[chosen].number) fails OutOfReach { .. }
+      } else {
+        previewed = Store.open("db").preview(:commit(past[chosen].number))
+        expect rewind_to(past[chosen].number) == previewed
+        past.truncate(chosen + 1)
+      }
+    }
+
+    expect records() == records_of(past[past.size - 1].model)
+    expect io.read("db/pages") == past[past.size - 1].page_file
+  }
+}
+
+// Commit 1 fills the store. Commits 2 and 3 are in the next interval, and 4 is in a third.
+fn three_intervals() {
+  _ = new_writer()
+  _ = commit_at(0, numbered(0, 400, "first"))
+  _ = commit_at(10, numbered(0, 600, "good"))
+  _ = commit_at(11, numbered(0, 300, "bad"))
+  _ = commit_at(20, numbered(0, 900, "worse"))
+}
+
+test "a rewind that loses power, and loses it again as it resumes, is never seen half done" {
+  three_intervals()
+  Fs.garbles_torn_writes = true
+  Disk.power_loss_after = each(0..22)
+  was_acknowledged = {
+    _ = rewind_to(2)
+    true
+  } catch io.Error(_) {
+    false
+  }
+
+  Disk.restart(each(0..3))
+  saved = control.load("db")
+  had_begun = saved.rewinding_to == 2 or saved.checkpoint.number == 2
+
+  Disk.power_loss_after = each(3, 7, 10)
+  _ = records() catch io.Error(_) {}
+  Disk.restart(4)
+  expect if was_acknowledged or had_begun { has_only(600, "good") } else { has_only(900, "worse") }
+  expect rewind_to(1).target.number == 1 and has_only(400, "first")
+}
+
+test "a rewind writes only the pages that changed after its target" {
+  _ = new_writer()
+  _ = commit_at(0, numbered(0, 3000, "old"))
+  _ = commit_at(10, numbered(0, 1, "new"))
+  at_target = io.read("db/pages")
+  _ = commit_at(11, numbered(1500, 1501, "bad"))
+  _ = commit_at(20, numbered(2999, 3000, "bad"))
+  spoiled = io.read("db/pages")
+
+  // With the file blanked, any page that the rewind writes shows, even one written as it was.
+  io.save("db/pages", List.filled(spoiled.size, u8(0)))
+  expect rewind_to(2).pages_written == 2
+  rewound = io.read("db/pages")
+  for at in 0..spoiled.size by 4096 {
+    end = at + 4096
+    if spoiled[at..end] == at_target[at..end] {
+      expect rewound[at..end].all(byte => byte == 0)
+    } else {
+      expect rewound[at..end] == at_target[at..end]
+    }
+  }
+}
+
+test "a rewind can follow commits that have had no checkpoint" {
+  var writer = new_writer(Policy { interval_commits: each(2, 1000) })
+  for number in 1..=5 {
+    _ = writer.commit(numbered(0, 200 * number, "{number}"), minute(0))
+  }
+
+  target = each(0..5)
+  _ = writer.rewind(:commit(target))
+  expect has_only(200 * target, "{target}")
+}
+
+test "an expired, discarded or unmade target is refused, and the files are untouched" {
+  _ = new_writer(Policy { keep: 25m })
+  for step in 1..=9 { _ = commit_at(10 * step, numbered(0, 1, "{step}")) }
+  _ = rewind_to(8)
+  expect commit_at(81, Changes()) == 10
+
+  files = copy Fs.files
+  target = each(Target.commit(-1), :commit(5), :commit(9), :commit(11), :time(minute(59)))
+  expect Writer.open("db").rewind(target) fails OutOfReach { .. }
+  expect Fs.files == files
+  expect Writer.open("db").rewind(:time(minute(60))).target.number == 6
+}
+
+test "a time picks the latest commit at or before it, with ties or a clock that went back" {
+  _ = new_writer()
+  for minutes in [10, 10, 30, 20, 40] { _ = commit_at(minutes, Changes()) }
+  store = Store.open("db")
+  expect [9, 10, 19, 20, 35, 40].map(at => Int(store.preview(:time(minute(at))).target.number))
+    == [0, 2, 2, 4, 4, 5]
+}
+
+test "a damaged image, redo or index stops a rewind before it writes" {
+  three_intervals()
+  entry = logs.read_interval("db", control.load("db").bases[1], 2).entries[0]
+  :image(image) = entry.pages[2].earlier else panic("page 2 is a leaf from commit 1")
+  flip_byte(logs.path("db", 1), each(image.at, entry.pages[2].redo.at, entry.end - 1))
+
+  files = copy Fs.files
+  expect Store.open("db").preview(:commit(2)) fails Damaged { .. }
+  expect rewind_to(2) fails Damaged { .. }
+  expect Fs.files == files and has_only(900, "worse")
 }

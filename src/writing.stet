@@ -11,6 +11,8 @@ pub type Writer {
 
 // Waits until nobody else has the store open, and then clears up after any crash.
 pub fn Writer.open(folder: Path) -> Writer {
+  claim if succeeds { not result.store.owes_rewind() }
+
   var store = load(folder, :writing)
   io.sync(folder)  // Whoever saved the control file may have died before it was durable.
   if store.is_ahead_of_checkpoint() {
@@ -19,6 +21,7 @@ pub fn Writer.open(folder: Path) -> Writer {
     store.write_checkpoint(end)
   }
 
+  if store.control.rewinding_to is some(target) { store.resume_rewind(target) }
   store.tidy()
   Writer { interval: store.newest_interval(), store }
 }

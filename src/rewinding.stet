@@ -1,0 +1,141 @@
+// A rewind takes four steps:
+//
+// 1. Rebuild the pages in memory. This only reads, so a refusal or a damaged log does no harm.
+// 2. Put the target in the control file. From here on, whoever opens the store finishes the job.
+// 3. Overwrite the pages. The logs are still whole, so this can be repeated any number of times.
+// 4. Make the target the latest commit in the control file, and only then cut the logs.
+part of store
+
+// The target was never made, has expired, or was discarded by a rewind.
+pub data OutOfReach { oldest: Commit, latest: Commit }
+
+// What a rewind does, or would do.
+pub data Work {
+  target: Commit,
+  start: Commit,  // The base of the starting interval, which the images show.
+  pages_written: Int,
+  images_restored: Int,  // The other pages were new in the starting interval.
+  pages_removed: Int,
+  commits_replayed: Int,  // Only those that changed a page that's written.
+  commits_discarded: Int,
+}
+
+// The history from the starting interval on, and the target's position in it.
+data Route { history: History, position: Size } where position <= history.entries.size
+
+fn Route.target(self) -> read Commit { @history.commit_at(@position) }
+
+fn Route.recipes(self) -> Recipes { plan.recipes(@history, @position, @position) }
+
+fn Route.work(self) -> Work {
+  recipes = @recipes()
+  Work {
+    target: @target(),
+    start: @history.base,
+    pages_written: recipes.size,
+    images_restored: recipes.count((_, recipe) => recipe.first.earlier is :image(_)),
+    pages_removed: Int(@history.latest().page_count) - Int(@target().page_count),
+    commits_replayed: @history.entries[..@position].count(
+      entry => entry.pages.any((page, _) => recipes.has(page))
+    ),
+    commits_discarded: @history.entries.size - @position,
+  }
+}
+
+// The furthest back that a rewind can go.
+pub fn Store.oldest(self) -> read Commit { @control.bases[0] }
+
+// Does all of a rewind's reading, so it also finds any damage that would stop one.
+pub fn Store.preview(self, target: Target) -> Work {
+  claim never uses files except [files.read]
+
+  (route, _) = @prepare_rewind(target)
+  route.work()
+}
+
+// Discards the commits after the target. It uses up the Writer, so that nothing can read through
+// it after a failure has left the pages half overwritten.
+pub fn Writer.rewind(take self, target: Target) -> Work {
+  claim if succeeds { target.accepts(result.target) }
+
+  // Nothing is written until the target has been found and every page has been rebuilt.
+  claim never uses files except [files.read, Writer.carry_out]
+  claim before Writer.carry_out(_, _, _) { Store.prepare_rewind returned _ }
+
+  (route, pages) = @store.prepare_rewind(target)
+  work = route.work()
+  if work.commits_discarded > 0 { @carry_out(route, pages) }
+  work
+}
+
+fn Writer.carry_out(edit self, route: Route, take pages: Pages) {
+  // No page is overwritten until the control file says which rewind to finish.
+  claim before Store.finish_rewind(_, _, _) {
+    last control.save(_, saved) returned _ and saved.rewinding_to == route.target().number
+  }
+
+  @checkpoint()
+  @store.save_control(Control { ..@store.control, rewinding_to: route.target().number })
+  @store.finish_rewind(route, pages)
+}
+
+fn Store.resume_rewind(edit self, target: CommitNumber) {
+  (route, pages) = @prepare_rewind(:commit(target)) catch OutOfReach(_) {
+    fail control.damage_in(@folder)  // It names a commit that the logs don't have.
+  }
+
+  @finish_rewind(route, pages)
+}
+
+fn Store.prepare_rewind(self, target: Target) -> (Route, Pages) {
+  // Each page to write was changed by a commit after the target.
+  claim if succeeds {
+    every page, _ in result.1 {
+      result.0.history.entries[result.0.position..].any(entry => entry.pages.has(page))
+    }
+  }
+
+  route = @route_to(target) else fail OutOfReach { oldest: @oldest(), latest: @latest }
+  pages = @rebuild(route.recipes())
+  (route, pages)
+}
+
+// Searches from the newest interval back. So a commit that ends an interval is found as the base
+// of the next one, and needs no replay.
+fn Store.route_to(self, target: Target) -> Route? {
+  claim if succeeds and result is some(route) { target.accepts(route.target()) }
+
+  var later = List<History>(), through = @latest.number
+  for base in reverse @control.bases {
+    var interval = logs.read_interval(@folder, base, through)
+    if interval.position_of(target) is some(position) {
+      interval.entries.append(later.reversed().flat_map(next => next.entries))
+      return Route { history: interval, position }
+    }
+
+    later.push(interval)
+    through = base.number
+  }
+
+  none
+}
+
+fn Store.finish_rewind(edit self, route: Route, take pages: Pages) {
+  // The rewind stays owed until its pages are durable, and the logs stay whole while it's owed.
+  claim before control.save(_, _) { io.File.sync returned _ }
+  claim before Store.tidy(_) { control.save returned _ }
+
+  target = route.target()
+  @pages.stage(pages)
+  @pages.flush(target.page_count)
+  @latest = target
+  @save_control(Control {
+    ..@control,
+    bases: @control.bases.filter(base => base.number <= route.history.base.number),
+    checkpoint: target,
+    log_size: route.history.end_at(route.position),
+    rewinding_to: none,
+  })
+
+  @tidy()
+}
