@@ -1,5 +1,6 @@
 // The command line. The comments beside fields and cases are the text of --help.
 import cli
+import ./history { Target }
 import ./policy { Policy }
 
 // A store of settings that can rewind itself to a recent commit.
@@ -11,15 +12,35 @@ pub data Arguments {
 pub Arguments is cli.Cli { folder as "STORE", command as "COMMAND" }
 
 pub type Command =
-  | init(Policy)                             // make an empty store
+  | init(Policy)  // make an empty store
   | set(key: Text, value: Text, Committing)  // set one record
-  | delete(key: Text, Committing)            // delete one record
+  | delete(key: Text, Committing)  // delete one record
   | apply(file: cli.FileOrDash, Committing)  // commit a JSON object of values, where null deletes
-  | get(key: Text)                           // print one value
-  | list(prefix: Text?)                      // print the records as a JSON object
+  | get(key: Text)  // print one value
+  | list(prefix: Text?)  // print the records as a JSON object
+  | rewind(Rewinding)  // go back to an earlier commit, and discard the later ones
 
 pub data Committing {
   note: Text = "",  // a note to keep with the commit
 }
 
 pub Committing is cli.Cli { note as "-m --note TEXT" }
+
+type Age = Duration where it >= 0s, "can't be negative"
+
+pub data Rewinding {
+  to: Int?,       // the commit to go back to
+  at: Moment?,    // or the latest commit at this time, such as 2027-01-08T09:00:00Z
+  ago: Age?,      // or the latest commit this long ago, such as 1h
+  preview: Bool,  // show the work, and change nothing
+}
+  where [to is not none, at is not none, ago is not none].count(given => given) == 1,
+    "give one of --to, --at and --ago"
+
+pub Rewinding is cli.Cli { to as "--to COMMIT" }
+
+pub fn Rewinding.target(self, now: Moment) -> Target {
+  if @to is some(number) { return :commit(number) }
+  if @ago is some(age) { return :time(now - age) }
+  :time(@at else panic("one of the three is given"))
+}

@@ -3,10 +3,10 @@ import cli
 import io
 import json
 import system
-import ./arguments { Arguments, Command }
+import ./arguments { Arguments, Command, Rewinding }
 import ./damage { Damaged }
 import ./report
-import ./store { Refusal, Store, Writer }
+import ./store { OutOfReach, Refusal, Store, Writer }
 import ./tree { Changes }
 
 const exit_refused = 1
@@ -14,6 +14,8 @@ const exit_bad_input = 2
 const exit_store_failed = 3
 
 data NoSuchKey {}
+data InTheFuture {}
+data Interrupted { cause: io.Error }
 data BadInput { message: Text }
 
 // Returns what to print, so that the store isn't locked while a slow reader takes the output.
@@ -28,6 +30,7 @@ fn run(folder: Path, command: Command) -> Text {
     :apply(file, options) => commit(folder, read_changes(file.path()), options.note)
     :get(key) => Store.open(folder).get(key) else fail NoSuchKey {}
     :list(prefix) => report.records(Store.open(folder).list(prefix else ""))
+    :rewind(options) => rewind(folder, options)
   }
 }
 
@@ -46,6 +49,21 @@ fn commit(folder: Path, changes: Changes, note: Str) -> Text {
   "commit {made.number}"
 }
 
+fn rewind(folder: Path, options: Rewinding) -> Text {
+  claim if options.preview { Writer.rewind never called }
+
+  now = Clock.now()
+  target = options.target(now)
+  if target is :time(moment) and moment > now { fail InTheFuture {} }
+  if options.preview {
+    return report.rewind(Store.open(folder).preview(target), true)
+  }
+
+  writer = Writer.open(folder)
+  work = writer.rewind(target) catch io.Error(cause) { fail Interrupted { cause } }
+  report.rewind(work, false)
+}
+
 fn complain(exit_code: u8, message: Str) -> u8 {
   io.report(exit_code, "settingsdb: {system.unquoted_line(message)}")
 }
@@ -56,6 +74,12 @@ fn main() -> u8 {
     return match failure {
       NoSuchKey(_) => complain(exit_refused, "there's no such key")
       Refusal(refusal) => complain(exit_refused, refusal.message)
+      OutOfReach(refusal) => complain(exit_refused, report.out_of_reach(refusal))
+      InTheFuture(_) => complain(exit_refused, "that time is in the future")
+      Interrupted(e) => complain(
+        exit_store_failed,
+        "{e.cause}. If the rewind had begun, the next command finishes it",
+      )
       BadInput(bad) => complain(exit_bad_input, bad.message)
       Damaged(e) => complain(exit_store_failed, "{e.file} is damaged at byte {e.offset}")
       io.Error(e) => complain(exit_store_failed, "{e}")

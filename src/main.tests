@@ -1,6 +1,7 @@
 // These tests run the real main on a simulated machine.
 import server/scenarios {
-  CommandResult, check_all_or_nothing, check_concurrent, run_command, start_command, wait,
+  CommandResult, check_all_or_nothing, check_concurrent, main_host, run_command, start_command,
+  wait,
 }
 import ./workload { numbered }
 
@@ -80,10 +81,87 @@ test "whatever fails as an interval starts and others expire, a commit is whole 
   })
 }
 
+// Each is in a different interval from the one before, except for commit 3.
+fn roll_out() {
+  _ = output_of("db apply -", batch(0, 9, "a"))
+  wait(10m)
+  _ = output_of("db apply - -m good", batch(0, 2, "b"))
+  wait(1m)
+  _ = output_of("db apply - -m bad", batch(1, 3, "c"))
+  wait(59m)
+  _ = output_of("db apply -", batch(8, 14, "d"))
+}
+
+// Replaces each time with TIME.
+fn timeless(text: Str) -> Text {
+  var out = "", rest = text
+  while rest.cut_text("2027-") is (before, some(after)) {
+    out.add("{before}TIME")
+    rest = after.cut('Z').1 else panic("a time ends with Z")
+  }
+
+  out + rest
+}
+
+fn files() -> Map<Text, List<u8>> { main_host().edit_disk(disk => copy disk.files) }
+
+test "an administrator previews going back an hour, and then goes" with scenarios {
+  with_store(() => {
+    roll_out()
+    work = """
+      to commit 2 at TIME "good"
+      starting from commit 1 at TIME
+      images restored:   3
+      commits replayed:  1
+      commits discarded: 2
+      pages written:     3 of 5
+      pages removed:     1
+
+      """
+
+    before = files()
+    expect timeless(output_of("db rewind --ago 1h --preview")) == "would rewind {work}"
+    expect files() == before
+
+    expect timeless(output_of("db rewind --ago 1h")) == "rewound {work}"
+    expect output_of("db get key00001") == "{"b".repeat(900)}\n"
+    expect run_command("db get key00009") == refused("there's no such key")
+    expect output_of("db set a b") == "commit 5\n"
+  })
+}
+
+test "a rewind that's refused, or has nothing to do, changes no file" with scenarios {
+  with_store(() => {
+    roll_out()
+    before = files()
+    for target in ["--to 5", "--to -1", "--ago 2h", "--ago 2000000h", "--at 1999-01-01T00:00:00Z"] {
+      ran = run_command("db rewind {target}")
+      expect ran.exit_code == 1 and timeless(ran.stderr).contains("commits from 0 (TIME) to 4")
+    }
+
+    expect run_command("db rewind --at 9999-01-01T00:00:00Z")
+      == refused("that time is in the future")
+    for options in ["", "--to 1 --ago 1h", "--ago=-1h"] {
+      expect run_command("db rewind {options}").exit_code == 2
+    }
+
+    expect output_of("db rewind --to 4").contains("commits discarded: 0")
+    expect files() == before
+  })
+}
+
+test "whatever fails, a rewind is finished before a read, or never began" with scenarios {
+  with_store(() => {
+    roll_out()
+    check_all_or_nothing("db rewind --to 2", reads: ["db list"])
+  })
+}
+
 table Concurrent | arguments: Str {
   list           | "db list"
   set            | "db set b 2"
   delete         | "db delete a"
+  rewind         | "db rewind --to 0"
 }
 
 test "two commands at once act as if one ran after the other" (

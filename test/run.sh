@@ -25,6 +25,17 @@ expect_exit 0 "$PROGRAM" db set net/proxy bad
 expect_exit 0 "$PROGRAM" db get net/proxy
 expect_text out bad
 
+cp -r db before
+expect_exit 0 "$PROGRAM" db rewind --to 1 --preview
+expect_text out 'would rewind to commit 1'
+expect_exit 1 "$PROGRAM" db rewind --ago 1h
+expect_text err 'retained history'
+diff -r before db
+
+expect_exit 0 "$PROGRAM" db rewind --to 1
+expect_exit 0 "$PROGRAM" db get net/proxy
+expect_text out good
+
 expect_exit 1 "$PROGRAM" missing list
 expect_text err 'no store'
 
