@@ -18,6 +18,8 @@ pub type Command =
   | apply(file: cli.FileOrDash, Committing)  // commit a JSON object of values, where null deletes
   | get(key: Text)  // print one value
   | list(prefix: Text?)  // print the records as a JSON object
+  | reach  // show how far back a rewind can go
+  | history  // list the commits that a rewind can reach
   | rewind(Rewinding)  // go back to an earlier commit, and discard the later ones
 
 pub data Committing {

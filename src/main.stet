@@ -3,7 +3,7 @@ import cli
 import io
 import json
 import system
-import ./arguments { Arguments, Command, Rewinding }
+import ./arguments { Arguments, Command, Committing, Rewinding }
 import ./damage { Damaged }
 import ./report
 import ./store { OutOfReach, Refusal, Store, Writer }
@@ -25,13 +25,25 @@ fn run(folder: Path, command: Command) -> Text {
       store.create(folder, policy, Clock.now())
       "commit 0"
     }
-    :set(key, value, options) => commit(folder, Map.of_pairs([(key, some(value))]), options.note)
-    :delete(key, options) => commit(folder, Map.of_pairs([(key, none)]), options.note)
-    :apply(file, options) => commit(folder, read_changes(file.path()), options.note)
-    :get(key) => Store.open(folder).get(key) else fail NoSuchKey {}
-    :list(prefix) => report.records(Store.open(folder).list(prefix else ""))
+    :set(key, value, options) => commit(folder, one_change(key, value), options)
+    :delete(key, options) => commit(folder, one_change(key, none), options)
+    :apply(file, options) => commit(folder, read_changes(file.path()), options)
+    :get(key) => Store.open(folder).get(as_typed(key)) else fail NoSuchKey {}
+    :list(prefix) => report.records(Store.open(folder).list(as_typed(prefix else "")))
+    :reach => report.reach(Store.open(folder).reach(), Clock.now())
+    :history => report.commits(Store.open(folder).commits())
     :rewind(options) => rewind(folder, options)
   }
+}
+
+// An argument's bytes arrive escaped if they aren't UTF-8, and storing that would change them.
+fn as_typed(argument: Str) -> Text {
+  system.raw_name_bytes(argument).into_text()
+    else fail BadInput { message: "an argument isn't UTF-8" }
+}
+
+fn one_change(key: Str, value: Str?) -> Changes {
+  Map.of_pairs([(as_typed(key), value.map(as_typed))])
 }
 
 fn read_changes(file: Path?) -> Changes {
@@ -39,7 +51,8 @@ fn read_changes(file: Path?) -> Changes {
   json.decode<Changes>(input) catch e { fail BadInput { message: "{e}" } }
 }
 
-fn commit(folder: Path, changes: Changes, note: Str) -> Text {
+fn commit(folder: Path, changes: Changes, options: Committing) -> Text {
+  note = as_typed(options.note)
   var writer = Writer.open(folder)
   made = writer.commit(changes, Clock.now(), note)
   writer.checkpoint() catch io.Error(e) {

@@ -52,6 +52,8 @@ test "mistakes are refused, and commit nothing" with scenarios {
       expect run_command("db apply -", input: input).exit_code == 2
     }
 
+    expect run_command("db set a {system.decode_file_name([0xff])}")
+      == CommandResult { exit_code: 2, stderr: "settingsdb: an argument isn't UTF-8\n" }
     for option in ["--interval 0s", "--interval-commits 0", "--keep 0s"] {
       expect run_command("other init {option}").exit_code == 2
     }
@@ -150,10 +152,34 @@ test "a rewind that's refused, or has nothing to do, changes no file" with scena
   })
 }
 
+test "reach and history show what can be rewound to, as commits expire or are discarded"
+    with scenarios {
+  with_store("--keep 65m", () => {
+    roll_out()
+    expect timeless(output_of("db reach")).lines() is [
+      "reaches back 1h10m",
+      "oldest:   commit 1 at TIME",
+      "latest:   commit 4 at TIME",
+      logs,
+      "interval: 5m or 1,000 commits",
+      "keep:     1h5m",
+    ] and logs.starts_with("logs:     2 intervals in ")
+    expect run_command("db rewind --to 0").exit_code == 1
+
+    _ = output_of("db rewind --to 2")
+    _ = output_of("db set a b")
+    listed = output_of("db history")
+    expect timeless(listed) == "commit 1 at TIME\ncommit 2 at TIME \"good\"\ncommit 5 at TIME\n"
+
+    time = listed.words().get(3) else panic("the fourth word is commit 1's time")
+    expect output_of("db rewind --at {time}").starts_with("rewound to commit 1 ")
+  })
+}
+
 test "whatever fails, a rewind is finished before a read, or never began" with scenarios {
   with_store(() => {
     roll_out()
-    check_all_or_nothing("db rewind --to 2", reads: ["db list"])
+    check_all_or_nothing("db rewind --to 2", reads: ["db list", "db history"])
   })
 }
 

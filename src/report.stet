@@ -2,7 +2,7 @@
 import json
 import ./history { Commit }
 import ./node { Record }
-import ./store { OutOfReach, Work }
+import ./store { OutOfReach, Reach, Work }
 
 // A JSON object with a line for each record, which `apply` can read back.
 pub fn records(found: [Record]) -> Text {
@@ -33,4 +33,39 @@ pub fn rewind(work: Work, is_preview: Bool) -> Text {
 pub fn out_of_reach(refusal: OutOfReach) -> Text {
   "that isn't in the retained history, which has the commits from {refusal.oldest.number} "
     + "({refusal.oldest.time}) to {refusal.latest.number}, less any that a rewind discarded"
+}
+
+pub fn commits(retained: [Commit]) -> Text { retained.map(commit).join("\n") }
+
+pub fn reach(found: Reach, now: Moment) -> Text {
+  policy = found.policy
+  age = Duration.from_seconds((now - found.oldest.time).seconds())
+  intervals = found.intervals.with_noun("interval", "intervals")
+  """
+    reaches back {duration(age)}
+    oldest:   {commit(found.oldest)}
+    latest:   {commit(found.latest)}
+    logs:     {intervals} in {found.log_bytes.with_commas()} bytes
+    interval: {duration(policy.interval)} or {policy.interval_commits.with_noun("commit", "commits")}
+    keep:     {duration(policy.keep)}
+    """
+}
+
+// In the form that --ago takes.
+fn duration(length: Duration) -> Text {
+  if length < 1m { return "{length}" }
+
+  minutes = length.seconds() / 60
+  var text = ""
+  if minutes >= 60 { text.add("{minutes / 60}h") }
+  if minutes % 60 > 0 { text.add("{minutes % 60}m") }
+  if length > 1m * minutes { text.add("{length - 1m * minutes}") }
+  text
+}
+
+test duration {
+  0s    => "0s"
+  90.5s => "1m30.5s"
+  24h   => "24h"
+  3661s => "1h1m1s"
 }

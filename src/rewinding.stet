@@ -42,9 +42,6 @@ fn Route.work(self) -> Work {
   }
 }
 
-// The furthest back that a rewind can go.
-pub fn Store.oldest(self) -> read Commit { @control.bases[0] }
-
 // Does all of a rewind's reading, so it also finds any damage that would stop one.
 pub fn Store.preview(self, target: Target) -> Work {
   claim never uses files except [files.read]
