@@ -68,9 +68,10 @@ fn rewind(folder: Path, options: Rewinding) -> Text {
   now = Clock.now()
   target = options.target(now)
   if target is :time(moment) and moment > now { fail InTheFuture {} }
-  if options.preview {
-    return report.rewind(Store.open(folder).preview(target), true)
-  }
+
+  // A Writer clears up after a crash as it opens, so any refusal has to come before that.
+  previewed = Store.open(folder).preview(target)
+  if options.preview { return report.rewind(previewed, is_preview: true) }
 
   writer = Writer.open(folder)
   work = writer.rewind(target) catch io.Error(cause) { fail Interrupted { cause } }

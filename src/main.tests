@@ -152,6 +152,27 @@ test "a rewind that's refused, or has nothing to do, changes no file" with scena
   })
 }
 
+test "a preview or a refusal doesn't clear up after an interrupted commit" with scenarios {
+  with_store(() => {
+    // This is room for the log's entry, but not for two pages.
+    main_host().edit_disk(disk => { disk.free_bytes = 5000 })
+    ran = run_command("db set a b")
+    expect ran.exit_code == 0
+      and ran.stdout == "commit 1\n"
+      and ran.stderr.contains("safe in the log")
+    main_host().edit_disk(disk => { disk.free_bytes = 1_000_000 })
+
+    before = files()
+    expect output_of("db get a") == "b\n"
+    expect run_command("db rewind --to 2").exit_code == 1
+    _ = output_of("db rewind --to 0 --preview")
+    expect files() == before
+
+    _ = output_of("db rewind --to 0")
+    expect output_of("db list") == "\{}\n"
+  })
+}
+
 test "reach and history show what can be rewound to, as commits expire or are discarded"
     with scenarios {
   with_store("--keep 65m", () => {
