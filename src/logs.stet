@@ -54,6 +54,16 @@ fn encode_entry(
   before: PageFile,
   after: Pages,
 ) -> (Entry, List<u8>) {
+  // A page's image is saved just when it existed, and this is its first change in the interval.
+  claim if succeeds {
+    every number, _ in after {
+      result.0.pages.get(number) is some(change)
+        and (change.earlier is :image(_))
+          == (number < interval.latest().page_count
+            and not interval.entries.any(entry => entry.pages.has(number)))
+    }
+  }
+
   var out = Encoder { log: interval.base.number, start: interval.end() }
   var entry = Entry { commit, pages: Map() }
   for number, page in after {

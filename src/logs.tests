@@ -49,6 +49,13 @@ test "a commit that's torn in its locator, body or index is left out of the tail
   expect read_tail(".", start, 5) == interval.entries[..1]
 }
 
+test "a torn image takes its commit and all later ones out of the tail" {
+  interval = two_commits()
+  :image(image) = interval.entries[0].pages[0].earlier else panic("page 0 existed")
+  io.open_to_write(path(".", 4)).write_at(image.at, "?")
+  expect read_tail(".", History { base: interval.base }, 5).is_empty()
+}
+
 test "commits that a rewind discarded aren't a tail" {
   expect read_tail(".", History { base: two_commits().base }, 7).is_empty()
 }

@@ -1,7 +1,8 @@
 // These tests run the real main on a simulated machine.
+import tasks
 import server/scenarios {
-  CommandResult, check_all_or_nothing, check_concurrent, main_host, run_command, start_command,
-  wait,
+  power_loss, write_file, CommandResult, check_all_or_nothing, check_concurrent, main_host,
+  run_command, start_command, wait,
 }
 import ./workload { numbered }
 
@@ -201,6 +202,35 @@ test "whatever fails, a rewind is finished before a read, or never began" with s
   with_store(() => {
     roll_out()
     check_all_or_nothing("db rewind --to 2", reads: ["db list", "db history"])
+  })
+}
+
+test "whatever fails while commands run at once, an earlier commit can still be had exactly"
+    with scenarios {
+  with_store(() => {
+    _ = output_of("db apply -", batch(0, 6, "a"))
+    good = output_of("db list")
+    wait(10m)
+    _ = output_of("db set key00000 b")
+    _ = output_of("db set key00005 c")
+
+    commands = ["db rewind --to 2", "db set key00004 d", "db list"]
+    _ = simulate(() => tasks.map(commands, command => run_command(command)))
+
+    _ = output_of("db set key00005 e")
+    power_loss()
+    expect output_of("db get key00005") == "e\n"
+    _ = output_of("db rewind --to 1")
+    expect output_of("db list") == good
+  })
+}
+
+test "damage is reported with its place" with scenarios {
+  with_store(() => {
+    _ = output_of("db set a b")
+    write_file("db/pages", "")
+    expect run_command("db get a")
+      == CommandResult { exit_code: 3, stderr: "settingsdb: db/pages is damaged at byte 4096\n" }
   })
 }
 

@@ -32,6 +32,11 @@ pub fn Policy.expired_count(self, bases: [Commit], now: Moment) -> Size {
   // No interval goes whose last commit is from the period to keep.
   claim every i in 1..=result { not (now - @keep < bases[i].time <= now) }
 
+  // With a steady clock, no more is kept than that needs.
+  claim if bases.map(base => base.time).is_sorted() {
+    every i in result + 1..bases.size { bases[i].time > now - @keep }
+  }
+
   // A commit from the future doesn't count as recent, or it would hold on to every later log.
   horizon = now - @keep
   recent = bases.find_where(base => horizon < base.time <= now) else bases.size

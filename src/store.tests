@@ -57,6 +57,10 @@ test "a power cut that tears pages leaves a commit whole or not made" {
 
   Disk.restart(each(0..5))
   expect has_only(600, "new") or (not was_acknowledged and has_only(300, "old"))
+
+  // The history is still good.
+  _ = commit_at(3, numbered(0, 700, "newer"))
+  expect rewind_to(1).target.number == 1 and has_only(300, "old")
 }
 
 test "a commit whose pages find the disk full can still be read" {
