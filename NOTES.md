@@ -15,3 +15,24 @@
 5. A page's earlier image is saved at most once per interval.
 6. A commit that I was told of survives a kill or a power cut, and no commit is ever half made.
 7. I can always go back as far as the store was told to keep.
+
+## Other rules
+- Commit 0 is the empty store. A discarded commit's number is never used again, and is refused as a target.
+- Every `set`, `delete` and `apply` makes a commit, even if it changes no record.
+- A time picks among the retained commits, so it never brings back one that a rewind discarded.
+- A time in the future is refused. A rewind to the latest commit succeeds, and has nothing to write.
+- Times are the workstation's. If its clock went back, a time picks the highest-numbered commit that
+  fits. If it jumps forward by more than `--keep`, the next commit expires all but the one before it.
+- History expires a whole interval at a time, and only when a commit starts a new one, so a quiet store
+  reaches further back than `--keep`. Nothing limits the logs' size.
+- Rule 2 comes before rule 4: even a preview or a refused command first finishes a killed rewind. Until
+  someone who may write to the store does that, reads fail.
+- Commands wait for each other. Any number may read at once, or one may write.
+- A commit that's in the log succeeds, with a warning, even if its pages can't be written yet. One
+  that exits with 3 may or may not have been made, and `history` tells which.
+- Reads work on a full disk. Commits and rewinds need some room.
+- Damage is reported, and not repaired. A damaged log stops the commits and rewinds that need it, but
+  `list` can still copy the records out for a new store. Damage to a commit after the last checkpoint
+  can't be told from a torn write, so it and any later ones are dropped.
+- `init` refuses a folder that has other data in it.
+- Keys, values and notes have to be UTF-8. Keys are compared, and listed, by their bytes.
