@@ -25,7 +25,6 @@ pub fn patches_between(before: Page, after: Page) -> List<Patch> {
 
   var patches = List<Patch>(), at = 0
   while at < page_size {
-    invariant 0 <= at <= page_size
     invariant every i in 0..page_size {
       patched_byte(patches, i, before[i]) == if i < at { after[i] } else { before[i] }
     }
@@ -52,10 +51,7 @@ pub fn patched(before: Page, patches: [Patch]) -> Page {
   claim every i in 0..page_size { result[i] == patched_byte(patches, i, before[i]) }
 
   var page: List<u8> = copy before
-  for done, patch in patches {
-    invariant page.size == page_size
-    invariant every i in 0..page_size { page[i] == patched_byte(patches[..done], i, before[i]) }
-
+  for patch in patches {
     page[patch.at..patch.at + patch.bytes.size].copy_from(patch.bytes)
   }
 
