@@ -63,6 +63,59 @@ test "a power cut that tears pages leaves a commit whole or not made" {
   expect rewind_to(1).target.number == 1 and has_only(300, "old")
 }
 
+// Leaves a commit in the log as a writer would that was killed just before it synced.
+fn commit_without_sync(changes: Changes) -> io.File {
+  var writer = Writer.open("db")
+  start = writer.interval.end()
+  _ = writer.commit(changes, writer.store.latest.time)
+
+  log = io.open_to_write(writer.store.newest_log())
+  written = log.read_all()
+  log.resize(start)
+  log.sync()
+  log.add(written[start..])
+  log
+}
+
+test "once a reader has seen a killed writer's commit, it survives a power cut" {
+  _ = new_writer()
+  _ = commit_at(1, numbered(0, 300, "old"))
+  _ = commit_without_sync(numbered(0, 600, "new"))
+  expect has_only(600, "new")
+
+  Disk.restart(each(0..5))
+  expect has_only(600, "new")
+}
+
+test "a writer doesn't build on a log entry that a failed sync left unsaved" {
+  _ = new_writer()
+  _ = commit_at(1, numbered(0, 300, "old"))
+  log = commit_without_sync(numbered(0, 600, "new"))
+  Fs.failing_syncs = 1
+  expect log.sync() fails io.Error { .. }
+  _ = take log
+  expect commit_at(2, numbered(0, 700, "newer")) == 3
+
+  Disk.restart(each(0..5))
+  expect has_only(700, "newer")
+  expect rewind_to(2).target.number == 2 and has_only(600, "new")
+}
+
+test "pages that a failed checkpoint added to the file are really saved by the next one" {
+  _ = new_writer()
+  _ = commit_at(1, numbered(0, 300, "old"))
+  var writer = Writer.open("db")
+  _ = writer.commit(numbered(0, 900, "new"), minute(2))
+  Fs.failing_syncs = 1
+  expect writer.checkpoint() fails io.Error { .. }
+  _ = take writer
+
+  _ = Writer.open("db")
+  expect control.load("db").checkpoint.number == 2
+  Disk.restart(each(0..5))
+  expect has_only(900, "new")
+}
+
 test "a commit whose pages find the disk full can still be read" {
   var writer = new_writer()
   _ = writer.commit(numbered(0, 500, "new"), minute(1))
@@ -181,6 +234,19 @@ test "a rewind that loses power, and loses it again as it resumes, is never seen
   Disk.restart(4)
   expect if was_acknowledged or had_begun { has_only(600, "good") } else { has_only(900, "worse") }
   expect rewind_to(1).target.number == 1 and has_only(400, "first")
+}
+
+test "a rewind that was killed before its note was durable is never seen half done" {
+  three_intervals()
+  io.make_folders("other")
+  control.save("other", Control { ..control.load("db"), rewinding_to: 2 })
+  io.copy_file("other/control", "db/next")
+  io.rename("db/next", "db/control", durable: false)
+
+  Disk.power_loss_after = each(0..16)
+  _ = records() catch io.Error(_) {}
+  Disk.restart(each(0..4))
+  expect has_only(600, "good") or has_only(900, "worse")
 }
 
 test "a rewind writes only the pages that changed after its target" {
