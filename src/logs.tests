@@ -59,3 +59,45 @@ test "a torn image takes its commit and all later ones out of the tail" {
 test "commits that a rewind discarded aren't a tail" {
   expect read_tail(".", History { base: two_commits().base }, 7).is_empty()
 }
+
+test "a replay stops at the first step that gives the wrong page, though a later one would hide it" {
+  var pages = PageFile(io.open_to_write("pages")), interval = History { base: numbered(4, 1) }
+  var marked = filled(5)
+  marked[0] = 9
+  pages.stage(Map.of_pairs([(u32(0), filled(4))]))
+  for index, page in [filled(5), marked, filled(7)] {
+    changed: Pages = Map.of_pairs([(u32(0), page)])
+    interval.entries.push(append(".", interval, numbered(5 + index, 1), pages, changed))
+    pages.stage(changed)
+  }
+
+  [fill, mark, refill] = interval.entries.map(entry => entry.pages[0]) else panic("there are three")
+  expect rebuild_page(".", fill, [fill.redo, mark.redo]) == marked
+
+  // Every byte that's read is sound, so only the page's checksum shows that a step is missing.
+  expect rebuild_page(".", fill, [mark.redo, refill.redo][..each(1, 2)]) fails Damaged(damage)
+    and damage == damage_at(".", mark.redo)
+}
+
+test "a page isn't rebuilt without its image, or from parts of the wrong kind" {
+  [first, second] = two_commits().entries.map(entry => entry.pages[0]) else panic("there are two")
+  :image(image) = first.earlier else panic("page 0 existed")
+  expect rebuild_page(".", second, [second.redo]) fails Damaged { .. }
+  expect rebuild_page(".", first, [image]) fails Damaged { .. }
+  expect rebuild_page(".", PageChange { ..first, earlier: :image(first.redo) }, []) fails Damaged {
+    ..,
+  }
+}
+
+test "nothing is added to a log that doesn't end where its interval does" {
+  interval = two_commits()
+  io.open_to_write(path(".", 4)).resize(interval.end() + each(-1, 1))
+
+  files = copy Fs.files
+  expect append(".", interval, numbered(7, 2), PageFile(io.open("pages")), Map()) fails io.Error {
+    reason: :changed,
+    ..,
+  }
+
+  expect Fs.files == files
+}
