@@ -173,6 +173,56 @@ fn rewind_to(number: Int) -> Work { Writer.open("db").rewind(:commit(number)) }
 // A full copy of the store at one commit.
 data Snapshot { number: Int, minutes: Int, model: Model, page_file: List<u8> }
 
+fn Snapshot.page_count(self) -> Int { @page_file.size / 4096 }
+
+fn Snapshot.page(self, number: Int) -> [u8]? {
+  @page_file.slice(4096 * number, 4096 * (number + 1))
+}
+
+fn Snapshot.commit(self) -> Commit {
+  Commit { number: @number, time: minute(@minutes), page_count: u32(@page_count()), note: "" }
+}
+
+// Works out a rewind by comparing the copies, with no help from the logs.
+fn work_to(past: [Snapshot], start: Size, target: Size) -> Work {
+  changed = List.filled_by(past.size - 1, index => {
+    every_page = List.filled_by(past[index + 1].page_count(), page => page)
+    every_page.filter(page => past[index].page(page) != past[index + 1].page(page))
+  })
+
+  written = Set.of(changed[target..].flat_map(pages => pages))
+    .filter(page => page < past[target].page_count())
+  Work {
+    target: past[target].commit(),
+    start: past[start].commit(),
+    pages_written: written.size,
+    images_restored: written.count(page => page < past[start].page_count()),
+    pages_removed: past[past.size - 1].page_count() - past[target].page_count(),
+    commits_replayed: changed[start..target].count(pages => pages.any(page => written.has(page))),
+    commits_discarded: past.size - 1 - target,
+  }
+}
+
+// Rewinds the store and its copies, and compares what's previewed and done, or refused.
+fn rewind_both(edit past: List<Snapshot>, target: Target) {
+  chosen = match target {
+    :commit(number) => past.find_where(each => each.number == number)
+    :time(moment) => past.find_last_where(each => minute(each.minutes) <= moment)
+  }
+
+  bases = control.load("db").bases
+  if chosen is some(index)
+      and past[..=index].find_last_where(each => bases.has(each.commit())) is some(start) {
+    work = work_to(past, start, index)
+    expect Store.open("db").preview(target) == work
+    expect Writer.open("db").rewind(target) == work
+    past.truncate(index + 1)
+  } else {
+    expect Store.open("db").preview(target) fails OutOfReach { .. }
+    expect Writer.open("db").rewind(target) fails OutOfReach { .. }
+  }
+}
+
 test "commits and rewinds agree with a full copy of every commit" (seed: u32) {
   _ = new_writer(Policy { keep: 20m })
   var rng = random.new(seed), now = 0, issued = 0
@@ -187,22 +237,32 @@ test "commits and rewinds agree with a full copy of every commit" (seed: u32) {
       expect commit_at(now, changes) == issued
       past.push(Snapshot { number: issued, minutes: now, model, page_file: io.read("db/pages") })
     } else {
-      oldest = Store.open("db").oldest().number
-      expect oldest <= (past.last_where(each => each.minutes <= now - 20)?.number else 0)
-
-      chosen = rng.below(past.size)
-      if past[chosen].number < oldest {
-        expect rewind_to(past[chosen].number) fails OutOfReach { .. }
-      } else {
-        previewed = Store.open("db").preview(:commit(past[chosen].number))
-        expect rewind_to(past[chosen].number) == previewed
-        past.truncate(chosen + 1)
-      }
+      rewind_both(edit past, match rng.below(4) {
+        0 => :time(minute(now - rng.below(30)))
+        1 => :commit(rng.below(issued + 2))
+        else => :commit(past[rng.below(past.size)].number)
+      })
     }
 
+    oldest = Store.open("db").oldest().number
+    expect oldest <= (past.last_where(each => each.minutes <= now - 20)?.number else 0)
+    expect Store.open("db").commits()
+      == past.map(each => each.commit()).filter(commit => commit.number >= oldest)
     expect records() == records_of(past[past.size - 1].model)
     expect io.read("db/pages") == past[past.size - 1].page_file
   }
+}
+
+test "a preview counts only the images and commits that the rewind uses" {
+  _ = new_writer()
+  _ = commit_at(0, numbered(0, 1000, "old"))
+  _ = commit_at(10, numbered(1000, 2000, "old"))  // This adds leaves, which need no image.
+  _ = commit_at(11, numbered(500, 501, "new"))    // This leaf doesn't change again.
+  _ = commit_at(12, numbered(0, 1, "bad"))
+  _ = commit_at(13, numbered(1999, 2000, "bad"))
+
+  expect Store.open("db").preview(:commit(3))
+    is Work { pages_written: 2, images_restored: 1, commits_replayed: 1, commits_discarded: 2, .. }
 }
 
 // Commit 1 fills the store. Commits 2 and 3 are in the next interval, and 4 is in a third.
