@@ -97,11 +97,16 @@ fn Store.newest_interval(self) -> History {
 // Takes in the commits after the checkpoint, whose pages may be missing or torn. They're only
 // rebuilt in memory, so reading still works on a full disk.
 fn Store.recover_tail(edit self) {
+  // A commit is only taken in once its log is synced, or a power cut could take back what we show.
+  claim if @latest != old @latest {
+    any io.sync(path) returned _ { path == @newest_log() }
+  }
+
   var interval = @newest_interval()
   tail = logs.read_tail(@folder, interval, @control.next_number)
   if tail.is_empty() { return }
 
-  io.sync(@newest_log())  // Otherwise a power cut could take back a commit that we've shown.
+  io.sync(@newest_log())
   checkpointed = interval.entries.size
   interval.entries.append(tail)
   @pages.stage(@rebuild(plan.recipes(interval, checkpointed, interval.entries.size)))

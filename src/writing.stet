@@ -13,6 +13,15 @@ pub type Writer {
 pub fn Writer.open(folder: Path) -> Writer {
   claim if succeeds { not result.store.owes_rewind() }
 
+  // No checkpoint rests on another process's log entries until they've been saved afresh.
+  claim before Store.write_checkpoint(recovered, size) {
+    any logs.rewrite(log, copied) returned _ { log == recovered.newest_log() and copied == size }
+  }
+
+  claim before PageFile.flush(_, _) {
+    any io.sync(path) returned _ { path == folder }
+  }
+
   var store = load(folder, :writing)
   io.sync(folder)  // Whoever saved the control file may have died before it was durable.
   if store.is_ahead_of_checkpoint() {
@@ -73,6 +82,10 @@ fn Store.is_ahead_of_checkpoint(self) -> Bool { @latest.number != @control.check
 fn Store.next_number(self) -> CommitNumber { max(@control.next_number, @latest.number + 1) }
 
 fn Store.write_checkpoint(edit self, log_size: Size) {
+  // Only the pages up to the last checkpoint are trusted, and it moves once the rest are durable.
+  claim before PageFile.flush(_, trusted) { trusted == old @control.checkpoint.page_count }
+  claim before control.save(_, _) { io.File.sync returned _ }
+
   @pages.flush(@control.checkpoint.page_count)
   @save_control(Control { ..@control, checkpoint: @latest, log_size, next_number: @next_number() })
 }
