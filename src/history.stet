@@ -57,6 +57,28 @@ pub fn Target.accepts(self, candidate: Commit) -> Bool {
   }
 }
 
+// The commit that a target names in these intervals, which are oldest first: the last that fits.
+pub spec fn Target.named_in(self, intervals: [History]) -> Commit? {
+  oldest = try intervals.first()
+  @named_in(intervals[1..]) else @last_of([oldest.base] + oldest.entries.map(entry => entry.commit))
+}
+
+pub proof fn newer_intervals_win(target: Target, intervals: [History], from: Size) {
+  require from <= intervals.size
+  claim if target.named_in(intervals[from..]) is some(commit) {
+    target.named_in(intervals) == commit
+  }
+
+  if from > 0 { newer_intervals_win(target, intervals[1..], from - 1) }
+}
+
+spec fn Target.last_of(self, commits: [Commit]) -> Commit? {
+  match self {
+    :commit(number) => commits.last_where(commit => commit.number == number)
+    :time(moment) => commits.last_where(commit => commit.time <= moment)
+  }
+}
+
 // If the clock has jumped, this is the choice that discards the fewest commits.
 pub fn History.position_of(self, target: Target) -> Size? {
   claim if result is some(position) {
@@ -66,6 +88,11 @@ pub fn History.position_of(self, target: Target) -> Size? {
   }
 
   claim every entry in @entries[(result else 0)..] { not target.accepts(entry.commit) }
+  claim if result is some(position) {
+    target.last_of([@base] + @entries.map(entry => entry.commit)) == @commit_at(position)
+  } else {
+    target.last_of([@base] + @entries.map(entry => entry.commit)) is none
+  }
 
   if @entries.find_last_where(entry => target.accepts(entry.commit)) is some(index) {
     return index + 1

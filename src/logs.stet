@@ -169,6 +169,8 @@ fn LogFile.has_body_of(self, entry: Entry) -> Bool {
 
 // Reads an interval as far as a commit that's known to be in it.
 pub fn read_interval(folder: Path, base: Commit, through: CommitNumber) -> History {
+  claim if succeeds { result.base == base and result.latest().number == through }
+
   log = LogFile.open(folder, base.number)
   var interval = History { base }
   while interval.latest().number != through {

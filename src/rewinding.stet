@@ -42,9 +42,31 @@ fn Route.work(self) -> Work {
   }
 }
 
+// Whether `retained` has an interval for each base in the control file, and agrees with every one
+// that has been read from the logs.
+spec fn Store.retains(self, retained: [History]) -> Bool {
+  retained.size == @control.bases.size
+    and every logs.read_interval(_, base, through) returned interval {
+      every index in 0..retained.size {
+        last = @control.bases.get(index + 1) else @latest
+        if base == @control.bases[index] and through == last.number {
+          identical(interval, retained[index])
+        }
+      }
+    }
+}
+
 // Does all of a rewind's reading, so it also finds any damage that would stop one.
 pub fn Store.preview(self, target: Target) -> Work {
   claim never uses files except [files.read]
+
+  // It picks the same commit as a rewind, and refuses the same targets.
+  claim every retained: List<History> {
+    if @retains(retained) {
+      (if succeeds { target.named_in(retained) == result.target })
+        and (if fails OutOfReach(_) { target.named_in(retained) is none })
+    }
+  }
 
   (route, _) = @prepare_rewind(target)
   route.work()
@@ -54,6 +76,14 @@ pub fn Store.preview(self, target: Target) -> Work {
 // it after a failure has left the pages half overwritten.
 pub fn Writer.rewind(take self, target: Target) -> Work {
   claim if succeeds { target.accepts(result.target) }
+
+  // It goes to the last retained commit that fits, and is out of reach only if there's none.
+  claim every retained: List<History> {
+    if (old @store).retains(retained) {
+      (if succeeds { target.named_in(retained) == result.target })
+        and (if fails OutOfReach(_) { target.named_in(retained) is none })
+    }
+  }
 
   // Nothing is written until the target has been found and every page has been rebuilt.
   claim never uses files except [files.read, Writer.carry_out]
@@ -101,11 +131,34 @@ fn Store.prepare_rewind(self, target: Target) -> (Route, Pages) {
 // of the next one, and needs no replay.
 fn Store.route_to(self, target: Target) -> Route? {
   claim if succeeds and result is some(route) { target.accepts(route.target()) }
+  claim every retained: List<History> {
+    if succeeds and @retains(retained) {
+      if result is some(route) {
+        target.named_in(retained) == route.target()
+      } else {
+        target.named_in(retained) is none
+      }
+    }
+  }
 
   var later = List<History>(), through = @latest.number
-  for base in reverse @control.bases {
+  for index, base in reverse @control.bases {
+    invariant through == (@control.bases.get(index) else @latest).number
+    invariant every retained: List<History> {
+      if @retains(retained) { target.named_in(retained[index..]) is none }
+    }
+
     var interval = logs.read_interval(@folder, base, through)
     if interval.position_of(target) is some(position) {
+      spec found = interval.commit_at(position)
+      prove every retained: List<History> {
+        if @retains(retained) { target.named_in(retained) == found }
+      } by {
+        prove identical(interval, retained[index])
+        prove target.named_in(retained[index..]) == found
+        history.newer_intervals_win(target, retained, index)
+      }
+
       interval.entries.append(later.reversed().flat_map(next => next.entries))
       return Route { history: interval, position }
     }
