@@ -20,8 +20,9 @@ pub data Work {
   commits_discarded: Int,
 }
 
-// The history from the starting interval on, and the target's position in it.
-data Route { history: History, position: Size } where position <= history.entries.size
+// Which retained interval to start from, the history from there on, and the target's position in
+// it.
+data Route { start: Size, history: History, position: Size } where position <= history.entries.size
 
 fn Route.target(self) -> read Commit { @history.commit_at(@position) }
 
@@ -84,6 +85,9 @@ pub fn Writer.rewind(take self, target: Target) -> Work {
         and (if fails OutOfReach(_) { target.named_in(retained) is none })
     }
   }
+
+  // It costs none of the store's reach.
+  claim before control.save(_, saved) { saved.bases[0] == (old @store).oldest() }
 
   // Nothing is written until the target has been found and every page has been rebuilt.
   claim never uses files except [files.read, Writer.carry_out]
@@ -160,7 +164,7 @@ fn Store.route_to(self, target: Target) -> Route? {
       }
 
       interval.entries.append(later.reversed().flat_map(next => next.entries))
-      return Route { history: interval, position }
+      return Route { start: index, history: interval, position }
     }
 
     later.push(interval)
@@ -181,7 +185,7 @@ fn Store.finish_rewind(edit self, route: Route, take pages: Pages) {
   @latest = target
   @save_control(Control {
     ..@control,
-    bases: @control.bases.filter(base => base.number <= route.history.base.number),
+    bases: @control.bases[..=route.start],
     checkpoint: target,
     log_size: route.history.end_at(route.position),
     rewinding_to: none,

@@ -39,6 +39,13 @@ pub fn Writer.open(folder: Path) -> Writer {
 pub fn Writer.commit(edit self, changes: Changes, now: Moment, note: Str = "") -> Commit {
   claim if succeeds { logs.append returned _ }
 
+  // If any history expires, the oldest commit that's left is at least `keep` old.
+  claim before control.save(_, saved) {
+    saved.policy == old @store.control.policy
+      and (saved.bases[0] == (old @store).oldest()
+        or saved.bases[0].time <= now - saved.policy.keep)
+  }
+
   var pages = @store.draft()
   tree.apply(edit pages, changes)
   commit = Commit { number: @store.next_number(), time: now, page_count: pages.page_count, note }
@@ -98,6 +105,13 @@ fn Store.save_control(edit self, take next: Control) {
 // Removes whatever in the logs the control file doesn't account for.
 fn Store.tidy(self) {
   require not @is_ahead_of_checkpoint()
+
+  // No retained interval loses its log.
+  claim before io.remove(removed, _) {
+    any log: CommitNumber {
+      removed == logs.path(@folder, log) and @control.bases.all(base => base.number != log)
+    }
+  }
 
   logs.cut(@newest_log(), @control.log_size)
   logs.remove_all_but(@folder, Set.of(@control.bases.map(base => base.number)))
