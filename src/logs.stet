@@ -5,11 +5,13 @@
 //   index     the commit, and the offset, size and checksum of each part of the body
 //
 // So the history can be read without the bodies, and a rewind reads only the parts that it needs.
+part meaning
+
 import bytes { Bytes }
 import io
 import ./damage { Damaged, checksum }
 import ./history { Commit, CommitNumber, Earlier, Entry, Extent, History, PageChange }
-import ./page { Page, Patch, blank_page, patched, patches_between }
+import ./page { Page, Patch, blank_page, patched, patches_between, patches_give }
 import ./page_file { PageFile, Pages }
 
 const locator_size = 20
@@ -197,13 +199,30 @@ pub fn read_tail(folder: Path, interval: History, next_number: CommitNumber) -> 
 
 // Starts from the page as it was before the change `first`, and replays the redo onto it.
 pub fn rebuild_page(folder: Path, first: PageChange, replay: [Extent]) -> Page {
+  claim never uses files except [files.read]
+  claim every logged: Contents {
+    every expected: Page {
+      if succeeds and hold(folder, logged) and replay_gives(logged, first, replay, expected) {
+        result == expected
+      }
+    }
+  }
+
   var page = match first.earlier {
     :new_page => blank_page()
     :image(image) => Page.of(read(folder, image)) else fail damage_at(folder, image)
     :already_saved => fail damage_at(folder, first.redo)
   }
 
-  for extent in replay {
+  for done, extent in replay {
+    invariant every logged: Contents {
+      every expected: Page {
+        if hold(folder, logged) and replay_gives(logged, first, replay[..done], expected) {
+          page == expected
+        }
+      }
+    }
+
     redo = bytes.try_decode<Redo>(read(folder, extent)) else fail damage_at(folder, extent)
     page = patched(page, redo.patches)
     if checksum(page) != redo.checksum { fail damage_at(folder, extent) }
@@ -213,6 +232,12 @@ pub fn rebuild_page(folder: Path, first: PageChange, replay: [Extent]) -> Page {
 }
 
 fn read(folder: Path, extent: Extent) -> List<u8> {
+  claim every logged: Contents {
+    if succeeds and hold(folder, logged) and bytes_at(logged, extent) is some(saved) {
+      result == saved
+    }
+  }
+
   LogFile.open(folder, extent.log).read(extent) else fail damage_at(folder, extent)
 }
 

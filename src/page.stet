@@ -20,8 +20,12 @@ spec fn patched_byte(patches: [Patch], at: Int, original: u8) -> u8 {
   last.bytes.get(at - last.at) else patched_byte(patches[..patches.size - 1], at, original)
 }
 
+pub spec fn patches_give(before: Page, patches: [Patch], after: Page) -> Bool {
+  every i in 0..page_size { patched_byte(patches, i, before[i]) == after[i] }
+}
+
 pub fn patches_between(before: Page, after: Page) -> List<Patch> {
-  claim every i in 0..page_size { patched_byte(result, i, before[i]) == after[i] }
+  claim patches_give(before, result, after)
 
   var patches = List<Patch>(), at = 0
   while at < page_size {
@@ -48,7 +52,7 @@ fn differs(before: Page, after: Page, at: Size) -> Bool {
 }
 
 pub fn patched(before: Page, patches: [Patch]) -> Page {
-  claim every i in 0..page_size { result[i] == patched_byte(patches, i, before[i]) }
+  claim patches_give(before, patches, result)
 
   var page: List<u8> = copy before
   for patch in patches {
