@@ -11,7 +11,9 @@ import bytes { Bytes }
 import io
 import ./damage { Damaged, checksum }
 import ./history { Commit, CommitNumber, Earlier, Entry, Extent, History, PageChange }
-import ./page { Page, Patch, blank_page, patched, patches_between, patches_give }
+import ./page {
+  Page, PageNumber, Patch, Version, blank_page, page_in, patched, patches_between, patches_give,
+}
 import ./page_file { PageFile, Pages }
 
 const locator_size = 20
@@ -41,6 +43,11 @@ pub fn append(
   claim if succeeds { io.Appender.sync returned _ }
   claim before io.Appender.sync(_) { io.Appender.add returned _ }
 
+  // For as long as the log has the bytes that were added, the entry is a true record of the commit.
+  claim if succeeds {
+    any io.Appender.add(_, added) returned _ { is_true_entry(result, added, interval, after) }
+  }
+
   (entry, encoded) = encode_entry(interval, commit, before, after)
   var log = io.open_appender(path(folder, interval.base.number))
   if log.size != interval.end() { fail log.file.error(:changed) }
@@ -66,9 +73,29 @@ fn encode_entry(
     }
   }
 
+  claim if succeeds { is_true_entry(result.0, result.1, interval, after) }
+
   var out = Encoder { log: interval.base.number, start: interval.end() }
   var entry = Entry { commit, pages: Map() }
   for number, page in after {
+    invariant out.log == interval.base.number and out.start == interval.end()
+    invariant every done: PageNumber {
+      entry.pages.has(done) == (after.has(done) and not _rest.has(done))
+    }
+
+    invariant every logged: Contents {
+      every version: Version {
+        if out.is_in(logged)
+            and page_file.holds(version)
+            and version.size == interval.latest().page_count {
+          every done, change in entry.pages {
+            after.get(done) is some(now)
+              and records_change(logged, change, page_in(version, done), now)
+          }
+        }
+      }
+    }
+
     is_new = number >= interval.latest().page_count
     replaced = if is_new { blank_page() } else { before.read(number) }
     earlier: Earlier = if is_new {
@@ -93,8 +120,19 @@ type Encoder {
   start: Size,
   encoded: List<u8> = List.filled(locator_size, u8(0)),
 }
+  claim @encoded.size >= locator_size
+
+spec fn Encoder.is_in(self, logged: Contents) -> Bool {
+  has_encoded(logged, @log, @start, @encoded)
+}
 
 fn Encoder.add(edit self, contents: [u8]) -> Extent {
+  claim every logged: Contents {
+    if @is_in(logged) {
+      (old self).is_in(logged) and bytes_at(logged, result) == contents
+    }
+  }
+
   at = @start + @encoded.size
   @encoded.extend(contents)
   Extent { log: @log, at, size: contents.size, checksum: checksum(contents) }

@@ -8,6 +8,14 @@ pub type PageNumber = u32
 
 pub fn blank_page() -> Page { List.filled(page_size, u8(0)) }
 
+// All the pages as they were at one commit. Only proofs have these.
+pub type Version = List<Page>
+
+// A page is blank until it's first written.
+pub spec fn page_in(version: Version, number: PageNumber) -> Page {
+  version.get(number) else blank_page()
+}
+
 // Bytes to write over a part of a page.
 pub data Patch { at: Size, bytes: List<u8> } where at + bytes.size <= page_size
 

@@ -1,7 +1,7 @@
 // The file of pages, and the committed pages that haven't been written to it yet.
 import io
 import ./damage { Damaged }
-import ./page { Page, PageNumber, page_size }
+import ./page { Page, PageNumber, Version, page_in, page_size }
 
 pub const block_size = page_size + damage.checksum_size
 
@@ -23,6 +23,22 @@ pub fn PageFile.read(self, number: PageNumber) -> Page {
   block = @file.read_exact(offset_of(number), block_size) else fail @damage_at(number)
   contents = damage.unsealed(block, number) else fail @damage_at(number)
   copy contents
+}
+
+// Whether every page that's been read was as it is in this version.
+pub spec fn holds(version: Version) -> Bool {
+  every PageFile.read(_, number) returned page { page == page_in(version, number) }
+}
+
+// Whether writing these pages over one version, and cutting it to size, gives the other.
+pub spec fn overwriting_gives(before: Version, pages: Pages, after: Version) -> Bool {
+  every number: PageNumber {
+    if number < after.size {
+      after[number] == (pages.get(number) else page_in(before, number))
+    } else {
+      not pages.has(number)
+    }
+  }
 }
 
 // Reads see these pages from now on. The caller must have made them recoverable.
