@@ -1,7 +1,10 @@
 // Chooses the pages to restore, and the image and redo for each. A rewind and the recovery from a
 // crash both work this way, and neither needs anything from the page that it overwrites.
+part exactness
+
 import ./history { Entry, Extent, History, PageChange }
-import ./page { PageNumber }
+import ./logs { Contents }
+import ./page { PageNumber, Version, page_in }
 
 // How to make a page: take what its change `first` replaced, and replay this redo onto that.
 pub data Recipe { first: PageChange, replay: List<Extent> }
