@@ -57,6 +57,22 @@ spec fn Store.retains(self, retained: [History]) -> Bool {
     }
 }
 
+// Whether a route leaves out no commit from its starting interval to the latest.
+spec fn Store.is_whole(self, route: Route) -> Bool {
+  every retained: List<History> {
+    if @retains(retained) {
+      retained.get(route.start) is some(first)
+        and route.history.base == first.base
+        and identical(route.history.entries, retained[route.start..].flat_map(each => each.entries))
+    }
+  }
+}
+
+// Whether writing these pages takes the store back to exactly what it was at the route's target.
+spec fn Store.is_rewound_by(self, route: Route, pages: Pages) -> Bool {
+  @is_whole(route) and restores(@folder, pages, route.history, route.position, route.position)
+}
+
 // Does all of a rewind's reading, so it also finds any damage that would stop one.
 pub fn Store.preview(self, target: Target) -> Work {
   claim never uses files except [files.read]
@@ -86,6 +102,9 @@ pub fn Writer.rewind(take self, target: Target) -> Work {
     }
   }
 
+  // The pages that it writes make the store exactly as it was at that commit.
+  claim before Store.finish_rewind(_, taken, written) { (old @store).is_rewound_by(taken, written) }
+
   // It costs none of the store's reach.
   claim before control.save(_, saved) { saved.bases[0] == (old @store).oldest() }
 
@@ -111,6 +130,13 @@ fn Writer.carry_out(edit self, route: Route, take pages: Pages) {
 }
 
 fn Store.resume_rewind(edit self, target: CommitNumber) {
+  claim before Store.finish_rewind(_, taken, written) {
+    taken.target().number == target and (old self).is_rewound_by(taken, written)
+  }
+
+  // The killed rewind may have left any page torn.
+  claim PageFile.read never called
+
   (route, pages) = @prepare_rewind(:commit(target)) catch OutOfReach(_) {
     fail control.damage_in(@folder)  // It names a commit that the logs don't have.
   }
@@ -119,6 +145,8 @@ fn Store.resume_rewind(edit self, target: CommitNumber) {
 }
 
 fn Store.prepare_rewind(self, target: Target) -> (Route, Pages) {
+  claim if succeeds { @is_rewound_by(result.0, result.1) }
+
   // Each page to write was changed by a commit after the target.
   claim if succeeds {
     every page, _ in result.1 {
@@ -127,7 +155,7 @@ fn Store.prepare_rewind(self, target: Target) -> (Route, Pages) {
   }
 
   route = @route_to(target) else fail OutOfReach { oldest: @oldest(), latest: @latest }
-  pages = @rebuild(route.recipes())
+  pages = @rebuild(route.history, route.position, route.position)
   (route, pages)
 }
 
@@ -135,6 +163,7 @@ fn Store.prepare_rewind(self, target: Target) -> (Route, Pages) {
 // of the next one, and needs no replay.
 fn Store.route_to(self, target: Target) -> Route? {
   claim if succeeds and result is some(route) { target.accepts(route.target()) }
+  claim if succeeds and result is some(route) { @is_whole(route) }
   claim every retained: List<History> {
     if succeeds and @retains(retained) {
       if result is some(route) {
@@ -150,6 +179,10 @@ fn Store.route_to(self, target: Target) -> Route? {
     invariant through == (@control.bases.get(index) else @latest).number
     invariant every retained: List<History> {
       if @retains(retained) { target.named_in(retained[index..]) is none }
+    }
+
+    invariant every retained: List<History> {
+      if @retains(retained) { identical(later.reversed(), retained[index..]) }
     }
 
     var interval = logs.read_interval(@folder, base, through)

@@ -7,8 +7,9 @@ import io
 import ./control { Control }
 import ./draft { Draft }
 import ./history { Commit, CommitNumber, History, Target }
-import ./logs
+import ./logs { Contents }
 import ./node { Record }
+import ./page { PageNumber, Version, page_in }
 import ./page_file { PageFile, Pages }
 import ./plan { Recipes }
 import ./policy { Policy }
@@ -102,6 +103,17 @@ fn Store.recover_tail(edit self) {
     any io.sync(path) returned _ { path == @newest_log() }
   }
 
+  // The pages that it stages bring the checkpoint, or any commit after it, up to the last whole
+  // one.
+  claim before PageFile.stage(_, staged) {
+    last Store.rebuild(_, whole, since, target) returned pages
+      and last logs.read_tail(_, known, _) returned added
+      and identical(staged, pages)
+      and since == known.entries.size
+      and target == since + added.size
+      and restores(old @folder, pages, whole, since, target)
+  }
+
   var interval = @newest_interval()
   tail = logs.read_tail(@folder, interval, @control.next_number)
   if tail.is_empty() { return }
@@ -109,14 +121,68 @@ fn Store.recover_tail(edit self) {
   io.sync(@newest_log())
   checkpointed = interval.entries.size
   interval.entries.append(tail)
-  @pages.stage(@rebuild(plan.recipes(interval, checkpointed, interval.entries.size)))
+  @pages.stage(@rebuild(interval, checkpointed, interval.entries.size))
   @latest = interval.latest()
 }
 
-fn Store.rebuild(self, recipes: Recipes) -> Pages {
+// Whether writing these pages over the store as it was at `since`, or at any later position, makes
+// it exactly as it was at `target`. That supposes that the logs read back as they were written.
+spec fn restores(folder: Path, pages: Pages, history: History, since: Size, target: Size) -> Bool {
+  every logged: Contents {
+    every versions: List<Version> {
+      if logs.hold(folder, logged) and plan.is_recorded(logged, history, versions) {
+        target < versions.size and every at in since..versions.size {
+          page_file.overwriting_gives(versions[at], pages, versions[target])
+        }
+      }
+    }
+  }
+}
+
+fn Store.rebuild(self, history: History, since: Size, target: Size) -> Pages {
+  claim if succeeds { restores(@folder, result, history, since, target) }
+
+  recipes = plan.recipes(history, since, target)
   var pages = Pages()
   for number, recipe in recipes {
+    invariant every done: PageNumber {
+      pages.has(done) == (recipes.has(done) and not _rest.has(done))
+    }
+
+    invariant every logged: Contents {
+      every versions: List<Version> {
+        if logs.hold(@folder, logged) and plan.is_recorded(logged, history, versions) {
+          every done, page in pages { versions[target].get(done) == page }
+        }
+      }
+    }
+
     pages[number] = logs.rebuild_page(@folder, recipe.first, recipe.replay)
+    prove every logged: Contents {
+      every versions: List<Version> {
+        if logs.hold(@folder, logged) and plan.is_recorded(logged, history, versions) {
+          versions[target].get(number) == pages[number]
+        }
+      }
+    } by {
+      plan.recipe_is_exact(logged, history, versions, since, target, number)
+    }
+  }
+
+  prove every logged: Contents {
+    every versions: List<Version> {
+      every number: PageNumber {
+        if plan.is_recorded(logged, history, versions)
+            and number < versions[target].size
+            and not pages.has(number) {
+          every at in since..versions.size {
+            page_in(versions[at], number) == versions[target][number]
+          }
+        }
+      }
+    }
+  } by {
+    plan.recipe_is_exact(logged, history, versions, since, target, number)
   }
 
   pages
