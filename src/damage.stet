@@ -19,6 +19,10 @@ pub fn unsealed(block: [u8], place: u32 = 0) -> [u8]? {
   if block.le32(contents.size) == crc.crc32c(place, contents) { contents } else { none }
 }
 
+pub proof fn sealed_reads_back(contents: [u8], place: u32) {
+  claim unsealed(sealed(contents, place), place) == contents
+}
+
 expect unsealed(sealed("abc", 7), 7) == "abc".bytes
 expect unsealed(sealed("abc", 7), 8) is none
 expect unsealed("abc") is none

@@ -43,6 +43,10 @@ pub spec fn overwriting_gives(before: Version, pages: Pages, after: Version) -> 
 
 // Reads see these pages from now on. The caller must have made them recoverable.
 pub fn PageFile.stage(edit self, take pages: Pages) {
+  claim every number: PageNumber {
+    @unwritten.get(number) == (pages.get(number) else (old @unwritten).get(number))
+  }
+
   if @unwritten.is_empty() {
     @unwritten = pages
   } else {
@@ -54,11 +58,38 @@ pub fn PageFile.stage(edit self, take pages: Pages) {
 // file grew during a sync that failed, writing over the new blocks doesn't save them, but cutting
 // them off and adding them again does.
 pub fn PageFile.flush(edit self, trusted_pages: PageNumber) {
+  // It writes only the staged pages, each in its own block, and cuts off no trusted one.
+  claim never uses files except [files.read, io.File.resize, io.File.write_at, io.File.sync]
+  claim before io.File.resize(_, size) { size == Int(trusted_pages) * 4096 }
+  claim before io.File.write_at(_, at, block) {
+    any number, page in old @unwritten { is_block_of(number, page, at, block) }
+  }
+
+  // It writes them all, and then syncs.
+  claim before io.File.sync(_) {
+    every number, page in old @unwritten {
+      any io.File.write_at(_, at, block) returned _ { is_block_of(number, page, at, block) }
+    }
+  }
+
+  claim if succeeds { io.File.sync returned _ and @unwritten.is_empty() }
+
   if @file.size() > offset_of(trusted_pages) { @file.resize(offset_of(trusted_pages)) }
-  for number in @unwritten.keys().sorted() {
+  numbers = @unwritten.keys().sorted()
+  for done, number in numbers {
+    invariant every written, page in @unwritten {
+      if numbers[..done].has(written) {
+        any io.File.write_at(_, at, block) returned _ { is_block_of(written, page, at, block) }
+      }
+    }
+
     @file.write_at(offset_of(number), damage.sealed(@unwritten[number], number))
   }
 
   @file.sync()
   @unwritten.clear()
+}
+
+spec fn is_block_of(number: PageNumber, page: Page, at: Int, block: [u8]) -> Bool {
+  at == Int(number) * 4096 and block.size == 4096 and page.is_prefix_of(block)
 }

@@ -104,6 +104,19 @@ pub fn Writer.rewind(take self, target: Target) -> Work {
 
   // The pages that it writes make the store exactly as it was at that commit.
   claim before Store.finish_rewind(_, taken, written) { (old @store).is_rewound_by(taken, written) }
+  claim if succeeds {
+    last Store.prepare_rewind returned (taken, _)
+      and result.target == taken.target()
+      and (taken.position == taken.history.entries.size
+        or any Store.finish_rewind(_, finished, _) returned _ { identical(finished, taken) })
+  }
+
+  // It writes no page but those that a commit after the target changed.
+  claim before Store.finish_rewind(_, taken, written) {
+    every page, _ in written {
+      taken.history.entries[taken.position..].any(entry => entry.pages.has(page))
+    }
+  }
 
   // It costs none of the store's reach.
   claim before control.save(_, saved) { saved.bases[0] == (old @store).oldest() }
@@ -208,6 +221,21 @@ fn Store.route_to(self, target: Target) -> Route? {
 }
 
 fn Store.finish_rewind(edit self, route: Route, take pages: Pages) {
+  require @pages.unwritten.is_empty()
+
+  // It writes just these pages, cuts off those that came later, and makes the target the latest.
+  claim before PageFile.flush(file, page_count) {
+    file.unwritten == pages and page_count == route.target().page_count
+  }
+
+  claim before control.save(_, saved) {
+    saved.checkpoint == route.target() and saved.next_number == old @control.next_number
+  }
+
+  claim if succeeds {
+    PageFile.flush returned _ and control.save returned _ and @latest == route.target()
+  }
+
   // The rewind stays owed until its pages are durable, and the logs stay whole while it's owed.
   claim before control.save(_, _) { io.File.sync returned _ }
   claim before Store.tidy(_) { control.save returned _ }

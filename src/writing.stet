@@ -39,6 +39,12 @@ pub fn Writer.open(folder: Path) -> Writer {
 pub fn Writer.commit(edit self, changes: Changes, now: Moment, note: Str = "") -> Commit {
   claim if succeeds { logs.append returned _ }
 
+  // Reads see just the pages that were logged, and only once they have been.
+  claim if succeeds { PageFile.stage called and @store.latest == result }
+  claim before PageFile.stage(_, staged) {
+    last logs.append(_, _, _, _, logged) returned _ and identical(staged, logged)
+  }
+
   // If any history expires, the oldest commit that's left is at least `keep` old.
   claim before control.save(_, saved) {
     saved.policy == old @store.control.policy
