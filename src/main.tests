@@ -148,7 +148,10 @@ test "a rewind that's refused, or has nothing to do, changes no file" with scena
       expect run_command("db rewind {options}").exit_code == 2
     }
 
-    expect output_of("db rewind --to 4").contains("commits discarded: 0")
+    for target in ["--to 4", "--ago 0s"] {
+      expect output_of("db rewind {target}").contains("commits discarded: 0")
+    }
+
     expect files() == before
   })
 }
@@ -248,6 +251,12 @@ test "two commands at once act as if one ran after the other" (
   with_store(() => {
     _ = output_of("db set a 1")
     check_concurrent(first.arguments, second.arguments, reads: ["db list"])
+  })
+}
+
+test "of two commands that make a store at once, one is refused" with scenarios {
+  scenarios.run(main, autostart: false, () => {
+    check_concurrent("db init", "db init --keep 1h", reads: ["db list"])
   })
 }
 

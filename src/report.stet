@@ -66,6 +66,8 @@ fn duration(length: Duration) -> Text {
 test duration {
   0s    => "0s"
   90.5s => "1m30.5s"
+  1m    => "1m"
+  1h    => "1h"
   24h   => "24h"
   3661s => "1h1m1s"
 }

@@ -341,6 +341,39 @@ test "a rewind can follow commits that have had no checkpoint" {
   target = each(0..5)
   _ = writer.rewind(:commit(target))
   expect has_only(200 * target, "{target}")
+  expect commit_at(1, Changes()) == 6
+}
+
+test "a rewind leaves nothing of the discarded commits in the logs" {
+  three_intervals()
+  end = logs.read_interval("db", control.load("db").bases[1], 2).end()
+  _ = rewind_to(2)
+  expect io.list_names("db").join(" ") == "000000000000.log 000000000001.log control pages"
+
+  Disk.restart(each(0..5))
+  expect io.read(logs.path("db", 1)).size == end
+}
+
+test "a rewind to the latest commit writes nothing, not even the same bytes" {
+  three_intervals()
+  writer = Writer.open("db")
+  changes = Fs.changes_tried
+  _ = writer.rewind(:commit(4))
+  expect Fs.changes_tried == changes
+}
+
+test "nothing is read or committed while a killed rewind can't be finished" {
+  three_intervals()
+  control.save("db", Control { ..control.load("db"), rewinding_to: 2 })
+  Fs.denied = ["db/000000000001.log"]
+  expect records() fails io.Error { reason: :denied, .. }
+  expect commit_at(21, Changes()) fails io.Error { reason: :denied, .. }
+
+  Fs.denied = []
+  expect commit_at(21, Changes()) == 5 and has_only(600, "good")
+
+  control.save("db", Control { ..control.load("db"), rewinding_to: 3 })
+  expect records() fails Damaged { .. }
 }
 
 test "an expired, discarded or unmade target is refused, and the files are untouched" {

@@ -43,6 +43,17 @@ test "deleting everything frees every page" (seed: u32) {
   expect pages.page_count == count and list(pages, "").is_empty()
 }
 
+test "a tree that's emptied in one transaction can be read and filled again" {
+  file = PageFile(io.open_to_write("pages"))
+  var pages = Draft(file, 0)
+  apply(edit pages, numbered(0, 3000, "old"))
+  apply(edit pages, numbered(0, 3000, none))
+  expect get(pages, "key00000") is none
+
+  apply(edit pages, numbered(0, 1, "new"))
+  expect list(pages, "") == [Record { key: "key00000", value: "new" }]
+}
+
 test "leaves that are nearly empty are joined" {
   file = PageFile(io.open_to_write("pages"))
   var pages = Draft(file, 0)
