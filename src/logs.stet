@@ -145,13 +145,12 @@ fn Encoder.finish(take self, index: Extent) -> List<u8> {
   take @encoded
 }
 
-// Removes a torn or discarded end from a log, if it has one.
+// Removes a torn or discarded end from a log, if it has one. It syncs even if there's none, since
+// a failed commit may have been cut off only in memory, and a power cut would bring it back.
 pub fn cut(log: Path, size: Size) {
   file = io.open_to_write(log, create: false)
-  if file.size() > size {
-    file.resize(size)
-    file.sync()
-  }
+  if file.size() > size { file.resize(size) }
+  file.sync()
 }
 
 // A log that a power cut brings back is only removed again, so this needn't be durable.

@@ -18,6 +18,9 @@ fn Store.oldest(self) -> read Commit { @control.bases[0] }
 
 // Every commit that a rewind can reach, oldest first.
 pub fn Store.commits(self) -> List<Commit> {
+  // This tells whether a failed commit was made, so a power cut mustn't bring back one that wasn't.
+  io.sync(@newest_log())
+
   var commits: List<Commit> = [@oldest()]
   for index, base in @control.bases {
     through = @control.bases.get(index + 1)?.number else @latest.number

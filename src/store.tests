@@ -87,6 +87,27 @@ test "once a reader has seen a killed writer's commit, it survives a power cut" 
   expect has_only(600, "new")
 }
 
+test "a failed commit that the history left out, or a rewind went back past, doesn't come back" {
+  var writer = new_writer()
+  _ = writer.commit(numbered(0, 1, "old"), minute(1))
+  writer.checkpoint()
+
+  // The entry reaches the disk though its sync fails, and cutting it off again doesn't.
+  Fs.failing_syncs = 2
+  Fs.false_sync_failures = 1
+  expect writer.commit(numbered(0, 1, "bad"), minute(2)) fails io.Error { .. }
+  _ = take writer
+
+  if each(true, false) {
+    expect Store.open("db").commits().size == 2
+  } else {
+    expect rewind_to(1).commits_discarded == 0
+  }
+
+  Disk.restart(each(0..20))
+  expect has_only(1, "old")
+}
+
 test "a writer doesn't build on a log entry that a failed sync left unsaved" {
   _ = new_writer()
   _ = commit_at(1, numbered(0, 300, "old"))
