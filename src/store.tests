@@ -429,3 +429,96 @@ test "a damaged image, redo or index stops a rewind before it writes" {
   expect rewind_to(2) fails Damaged { .. }
   expect Fs.files == files and has_only(900, "worse")
 }
+
+// One of the next few changes to the disk goes wrong, or none does. Returns true for a power cut.
+fn arm_fault(edit rng: random.Rng) -> Bool {
+  kind = rng.below(5)
+  match kind {
+    0 => Disk.power_loss_after = rng.below(30)
+    1 => Fs.failing_changes = [rng.below(30)]
+    2 => Fs.syncs_before_failure = rng.below(12)
+    else => {}
+  }
+
+  kind == 0
+}
+
+fn disarm_faults() {
+  Disk.power_loss_after = -1
+  Fs.failing_changes = []
+  Fs.syncs_before_failure = none
+}
+
+data Made { number: CommitNumber, model: Model }
+
+fn shows(past: [Made]) -> Bool {
+  store = Store.open("db")
+  store.commits().map(commit => commit.number)
+      == past.map(made => made.number).filter(number => number >= store.oldest().number)
+    and store.list() == records_of(past[past.size - 1].model)
+}
+
+test "after fault upon fault, every retained commit can still be had exactly" (seed: u32) {
+  _ = new_writer(Policy { keep: 30m })
+  Fs.garbles_torn_writes = true
+  var rng = random.new(seed), now = 0
+  var past: List<Made> = [Made { number: 0, model: Map() }]
+  for _ in 0..20 {
+    now += [-7, 0, 1, 2, 9, 9][rng.below(6)]
+    reachable = Store.open("db").commits().size
+    changes = random_changes(edit rng)
+    is_commit = rng.below(4) > 0
+    var wanted = copy past
+    if is_commit {
+      wanted.push(Made { ..past[past.size - 1], number: Store.open("db").next_number() })
+      apply_to_model(edit wanted[past.size].model, changes)
+    } else {
+      wanted.truncate(past.size - rng.below(min(reachable, 4)))
+    }
+
+    loses_power = arm_fault(edit rng)
+    var was_acknowledged = false
+    {
+      var writer = Writer.open("db")
+      if is_commit {
+        _ = writer.commit(changes, minute(now))
+        was_acknowledged = true
+        if rng.below(3) > 0 { writer.checkpoint() }
+      } else {
+        _ = writer.rewind(:commit(wanted[wanted.size - 1].number))
+        was_acknowledged = true
+      }
+    } catch io.Error(_) {}
+
+    disarm_faults()
+    if loses_power or rng.below(4) == 0 { Disk.restart(rng.below(1000)) }
+    if was_acknowledged or shows(wanted) { past = wanted }
+    expect shows(past)
+  }
+
+  Disk.restart(rng.below(1000))
+  expect shows(past)
+  for _ in 1..Store.open("db").commits().size {
+    _ = past.pop()
+    _ = rewind_to(past[past.size - 1].number)
+    expect shows(past)
+  }
+}
+
+test "whichever byte of a log is damaged, a rewind is exact or writes nothing" {
+  _ = new_writer()
+  for minutes in [0, 10, 11, 20] { _ = commit_at(minutes, numbered(0, 1, "{minutes}")) }
+
+  // This leaves out most of the image, in which one byte is like another.
+  log = logs.path("db", 1)
+  at = each(0..io.read(log).size - 4000)
+  flip_byte(log, if at < 40 { at } else { at + 4000 })
+
+  files = copy Fs.files
+  _ = rewind_to(2) catch Damaged(_) {
+    expect Fs.files == files and has_only(1, "20")
+    return
+  }
+
+  expect has_only(1, "10")
+}
