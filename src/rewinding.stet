@@ -147,6 +147,8 @@ fn Store.resume_rewind(edit self, target: CommitNumber) {
     taken.target().number == target and (old self).is_rewound_by(taken, written)
   }
 
+  claim if succeeds { not @owes_rewind() }
+
   // The killed rewind may have left any page torn.
   claim PageFile.read never called
 
@@ -239,6 +241,7 @@ fn Store.finish_rewind(edit self, route: Route, take pages: Pages) {
   // The rewind stays owed until its pages are durable, and the logs stay whole while it's owed.
   claim before control.save(_, _) { io.File.sync returned _ }
   claim before Store.tidy(_) { control.save returned _ }
+  claim if succeeds { not @owes_rewind() }
 
   target = route.target()
   @pages.stage(pages)
