@@ -60,7 +60,7 @@ test "commits that a rewind discarded aren't a tail" {
   expect read_tail(".", History { base: two_commits().base }, 7).is_empty()
 }
 
-test "a replay stops at the first step that gives the wrong page, though a later one would hide it" {
+test "a replay stops at a step that gives the wrong page, even if a later one would hide that" {
   var pages = PageFile(io.open_to_write("pages")), interval = History { base: numbered(4, 1) }
   var marked = filled(5)
   marked[0] = 9

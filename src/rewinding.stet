@@ -20,8 +20,7 @@ pub data Work {
   commits_discarded: Int,
 }
 
-// Which retained interval to start from, the history from there on, and the target's position in
-// it.
+// The starting interval's index, the history from there on, and the target's position in that.
 data Route { start: Size, history: History, position: Size } where position <= history.entries.size
 
 fn Route.target(self) -> read Commit { @history.commit_at(@position) }
@@ -104,6 +103,8 @@ pub fn Writer.rewind(take self, target: Target) -> Work {
 
   // The pages that it writes make the store exactly as it was at that commit.
   claim before Store.finish_rewind(_, taken, written) { (old @store).is_rewound_by(taken, written) }
+
+  // It succeeds only by writing them, unless that commit is already the latest.
   claim if succeeds {
     last Store.prepare_rewind returned (taken, _)
       and result.target == taken.target()
@@ -111,7 +112,7 @@ pub fn Writer.rewind(take self, target: Target) -> Work {
         or any Store.finish_rewind(_, finished, _) returned _ { identical(finished, taken) })
   }
 
-  // It writes no page but those that a commit after the target changed.
+  // It restores no page but those that a commit after the target changed.
   claim before Store.finish_rewind(_, taken, written) {
     every page, _ in written {
       taken.history.entries[taken.position..].any(entry => entry.pages.has(page))

@@ -103,8 +103,7 @@ fn Store.recover_tail(edit self) {
     any io.sync(path) returned _ { path == @newest_log() }
   }
 
-  // The pages that it stages bring the checkpoint, or any commit after it, up to the last whole
-  // one.
+  // What it stages brings the pages from the checkpoint, or any later commit, to the tail's end.
   claim before PageFile.stage(_, staged) {
     last Store.rebuild(_, whole, since, target) returned pages
       and last logs.read_tail(_, known, _) returned added
