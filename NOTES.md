@@ -29,7 +29,9 @@
   someone who may write to the store does that, reads fail.
 - Commands wait for each other. Any number may read at once, or one may write.
 - A commit that's in the log succeeds, with a warning, even if its pages can't be written yet. One
-  that exits with 3 may or may not have been made, and `history` tells which.
+  that exits with 3 may or may not have been made, and `history` tells which. It syncs the newest log
+  so that its answer lasts, and fails if it can't. But a disk can drop what a failed sync should have
+  saved, so after one, the answer is only sure to survive a power cut once another commit succeeds.
 - Reads work on a full disk. Commits and rewinds need some room.
 - Damage is reported, and not repaired. A damaged log stops the commits and rewinds that need it, but
   `list` can still copy the records out for a new store. Damage to a commit after the last checkpoint

@@ -49,25 +49,61 @@ that it changes in memory, and `list` holds its output.
 
 ## What's proved
 
-- Applying the patches that are worked out for a page's change gives exactly the changed page.
-- A commit saves a page's image just when the page existed and hadn't yet changed in the interval.
-- Given the history that was read from the logs, a rewind's plan has just the pages that existed at
-  the target and changed after it. Each starts from its earliest saved state, and gets all its redo up
-  to the target, in order, and no more.
-- A rewind that succeeds names a commit with the number asked for, or no later than the time asked for.
-- Once the store is open, a preview only reads, and a rewind writes nothing until it has found its
-  target and rebuilt every page.
+The numbers are those of the rules in NOTES.md. Each proof is about one call, and none models a crash.
+
+**1. A rewind is exact.**
+- A commit's log entry truly records each page that it changed: an image is the page that it replaced,
+  and the redo turns that page into the new one.
+- If the logs hold such entries, the pages that a rewind rebuilds, written over those of any later
+  commit, give exactly the target's pages. It leaves out no interval, and writes every one of those
+  pages to its own block before it syncs.
+- The proofs stop at pages, and take the two halves separately. These are only tested: the B+ tree that
+  keeps records in pages, that a log's index reads back as it was written, and that the page file
+  holds the latest commit's pages from one command to the next.
+
+**2. A killed rewind is finished first.**
 - A rewind saves its target before it overwrites pages, syncs before it records that it's done, and
   cuts the logs last. A store is never opened with a rewind still marked as unfinished.
-- The rule that picks intervals to expire always leaves a commit that's at least `--keep` old.
-- A commit succeeds only after its log has been added to and synced.
+- Finishing one goes to the saved target, is exact in the same sense, and reads no page of the file.
+
+**3. Unchanged pages aren't written.**
+- A rewind restores only pages that the logs list as changed after its target. That a commit lists
+  only pages that really differ is tested. A checkpoint that's outstanding is written first.
+
+**4. Only a target that's out of reach is refused, and untouched.**
+- Of the commits in the retained logs, a rewind or a preview picks the last with the number asked for,
+  or the last at or before the time. It says that the target is out of reach only if there's none.
+- Once the store is open, a preview only reads, and a rewind writes nothing until it has found its
+  target and rebuilt every page.
+- Reading the commits from the logs, turning the options into a target, refusing a future time, and
+  that opening the store for a refusal changes no file are only tested. So is that a sound store is
+  never reported as damaged.
+
+**5. One image per interval.**
+- Given the interval's earlier entries, a commit saves a page's image just when the page existed and
+  hadn't yet changed in the interval.
+
+**6. Commits last.**
+- A commit succeeds only after its log has been added to and synced, and reads get just the changed
+  pages that it logged.
+- Recovery syncs the log before it takes in any commit after the checkpoint, and rebuilds their pages
+  exactly, in the sense of rule 1. A writer copies that log afresh before it checkpoints them.
+- A checkpoint trusts only as many pages as the last one had, and syncs before it's recorded.
+- Telling a whole entry from a torn one is only tested.
+
+**7. The reach is kept.**
+- If a commit expires any history, the oldest commit left in `control` is at least `--keep` old. A
+  rewind never changes the oldest. Clearing up removes only logs that `control` doesn't list.
 
 ## What's only tested or checked
 
-- **Tested:** that these parts add up to exactly the chosen commit's records. Random commits and
-  rewinds are compared with a plain map, and with a byte-for-byte copy of the page file at each commit.
-- **Tested:** the B+ tree, the file formats, which pages really get written, which logs are removed,
-  and which targets are refused.
-- **Tested:** kills, power cuts, torn writes and failing disks during commits, rewinds and recovery, and
-  commands that run at once. test/killed.sh kills the real program as it rewinds a million records.
-- **Checked at run time:** the checksum of all that's read, and of a page after each step of a replay.
+- **Tested:** that the parts add up to exactly the chosen commit's records, and every count in a
+  preview. Random commits and rewinds are compared with a plain map, and with a byte-for-byte copy of
+  the page file at each commit.
+- **Tested:** that the proved order of writes is enough to survive kills, power cuts, torn writes and
+  failing disks during commits, rewinds and recovery, singly and in long runs with a clock that jumps.
+  test/killed.sh kills the real program as it rewinds a million records.
+- **Tested:** damaged files, commands that run at once, and what the commands print.
+- **Checked at run time:** the checksum of each page, image, redo, index and control file that's read,
+  and of a page after each step of a replay. Also that no page is waiting for a checkpoint when a
+  rewind overwrites the file.
