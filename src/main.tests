@@ -64,6 +64,17 @@ test "mistakes are refused, and commit nothing" with scenarios {
   })
 }
 
+test "half a surrogate pair is refused, and doesn't overwrite another key" with scenarios {
+  with_store(() => {
+    _ = output_of("db apply -", `{"a\ufffd": "mine", "whole": "\ud83d\ude00"}`)
+    for input in [`{"a\ud83d": "theirs"}`, `{"a\ude00": null}`, `{"cut": "\ud83d"}`] {
+      expect run_command("db apply -", input: input).exit_code == 2
+    }
+
+    expect output_of("db list") == "\{\n  \"a\u{fffd}\": \"mine\",\n  \"whole\": \"😀\"\n}\n"
+  })
+}
+
 test "whatever fails, a store is made or it isn't" with scenarios {
   scenarios.run(main, autostart: false, () => check_all_or_nothing("db init", reads: ["db list"]))
 }
