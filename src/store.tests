@@ -522,3 +522,21 @@ test "whichever byte of a log is damaged, a rewind is exact or writes nothing" {
 
   expect has_only(1, "10")
 }
+
+test "a commit that reached the pages, and was then lost from the log, is reported as damage" {
+  var writer = new_writer()
+  _ = writer.commit(numbered(0, 300, "good"), minute(1))
+  writer.checkpoint()
+  end = writer.interval.end()
+  _ = writer.commit(numbered(0, 3000, "evil"), minute(2))
+
+  // This is room to overwrite the first pages, but not to add the rest.
+  Fs.free_bytes = 5000
+  expect writer.checkpoint() fails io.Error { reason: :full, .. }
+  _ = take writer
+  Fs.free_bytes = 1_000_000
+
+  flip_byte(logs.path("db", 0), end + 100)
+  expect rewind_to(1) fails Damaged(damage) and damage.offset == end
+  expect records() fails Damaged { .. }
+}
