@@ -540,3 +540,44 @@ test "a commit that reached the pages, and was then lost from the log, is report
   expect rewind_to(1) fails Damaged(damage) and damage.offset == end
   expect records() fails Damaged { .. }
 }
+
+type LogDamage = flipped | cut | removed
+
+fn damage_log(log: Path, kind: LogDamage, edit rng: random.Rng) {
+  at = rng.below(io.read(log).size)
+  match kind {
+    :flipped => flip_byte(log, at)
+    :cut => io.open_to_write(log).resize(at)
+    :removed => io.remove(log)
+  }
+}
+
+test "after a crash and then damage to the log, what's read is exactly one commit" (
+  seed: u32,
+  kind: LogDamage,
+) {
+  var rng = random.new(seed), writer = new_writer()
+  for number in 1..=2 + rng.below(2) {
+    _ = writer.commit(numbered(0, 600, "{number}"), minute(1))
+    if number == 1 { writer.checkpoint() }
+  }
+
+  // The checkpoint that's interrupted is this writer's, or the next one's.
+  Disk.power_loss_after = rng.below(25)
+  {
+    if rng.below(2) == 0 { writer.checkpoint() }
+    _ = take writer
+    _ = Writer.open("db")
+  } catch io.Error(_) {}
+
+  disarm_faults()
+  Disk.restart(rng.below(1000))
+  damage_log(logs.path("db", 0), kind, edit rng)
+
+  latest = Store.open("db").latest.number catch failure {
+    expect failure is Damaged(_) | io.Error(io.Error { reason: :missing, .. })
+    return
+  }
+
+  expect has_only(600, "{latest}")
+}
