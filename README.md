@@ -33,7 +33,7 @@ A store is a folder:
 |-|-|
 | `pages` | The records, in a B+ tree of 4 KiB pages. |
 | `NUMBER.log` | One interval: each commit's redo, and a page's earlier image at its first change. |
-| `control` | The policy, the retained intervals, the checkpoint, and any unfinished rewind. |
+| `control` | The policy, the retained intervals, the checkpoint, and any unfinished checkpoint or rewind. |
 
 A rewind starts from the last interval that began at or before its target. For each page that changed
 after the target, it takes the earliest image since that interval began, and replays the page's redo

@@ -16,6 +16,8 @@ pub data Control {
   next_number: CommitNumber,
   // While this is set, the page file may be a mix of two commits.
   rewinding_to: CommitNumber? = none,
+  // While this is set, the page file may have pages of any commit from the checkpoint to this one.
+  checkpointing_to: CommitNumber? = none,
 } where bases.size > 0
 
 Control is Bytes { is_saved = true }

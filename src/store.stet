@@ -5,6 +5,7 @@ part writing, rewinding, reach
 import file_trees
 import io
 import ./control { Control }
+import ./damage { Damaged }
 import ./draft { Draft }
 import ./history { Commit, CommitNumber, History, Target }
 import ./logs { Contents }
@@ -65,6 +66,11 @@ pub fn Store.open(folder: Path) -> Store {
 fn Store.owes_rewind(self) -> Bool { @control.rewinding_to is not none }
 
 fn load(folder: Path, access: Access) -> Store {
+  // It never opens at an earlier commit than one whose pages may be in the file.
+  claim if succeeds and result.control.checkpointing_to is some(written) {
+    result.latest.number >= written
+  }
+
   if not io.exists(control.path(folder)) { fail Refusal.no_store }
 
   lock = io.lock("{folder}/", shared: access is :reading)
@@ -84,6 +90,11 @@ fn load(folder: Path, access: Access) -> Store {
 
   if io.stat(store.newest_log()) is some(log) and log.size > store.control.log_size {
     store.recover_tail()
+  }
+
+  // A checkpoint only begins once its commits are durable, so these weren't lost by a torn write.
+  if store.control.checkpointing_to is some(written) and store.latest.number < written {
+    fail Damaged { file: store.newest_log().display(), offset: store.control.log_size }
   }
 
   store

@@ -1,6 +1,5 @@
 import random
 import system { FakeDisk }
-import ./damage { Damaged }
 import ./workload { Model, apply_to_model, numbered, random_changes, records_of }
 
 with Fs, Disk, FileInfo, FileControl = FakeDisk.new()
@@ -46,7 +45,7 @@ test "a power cut that tears pages leaves a commit whole or not made" {
   _ = commit_at(1, numbered(0, 300, "old"))
 
   Fs.garbles_torn_writes = true
-  Disk.power_loss_after = each(0..30)
+  Disk.power_loss_after = each(0..40)
   var was_acknowledged = false
   {
     var writer = Writer.open("db")
@@ -434,9 +433,9 @@ test "a damaged image, redo or index stops a rewind before it writes" {
 fn arm_fault(edit rng: random.Rng) -> Bool {
   kind = rng.below(5)
   match kind {
-    0 => Disk.power_loss_after = rng.below(30)
-    1 => Fs.failing_changes = [rng.below(30)]
-    2 => Fs.syncs_before_failure = rng.below(12)
+    0 => Disk.power_loss_after = rng.below(40)
+    1 => Fs.failing_changes = [rng.below(40)]
+    2 => Fs.syncs_before_failure = rng.below(16)
     else => {}
   }
 

@@ -97,10 +97,25 @@ fn Store.next_number(self) -> CommitNumber { max(@control.next_number, @latest.n
 fn Store.write_checkpoint(edit self, log_size: Size) {
   // Only the pages up to the last checkpoint are trusted, and it moves once the rest are durable.
   claim before PageFile.flush(_, trusted) { trusted == old @control.checkpoint.page_count }
-  claim before control.save(_, _) { io.File.sync returned _ }
+  claim before control.save(_, saved) {
+    saved == Control { ..old @control, checkpointing_to: old @latest.number }
+      or io.File.sync returned _
+  }
 
+  // No page is overwritten until the control file says which commit a recovery has to reach.
+  claim before PageFile.flush(_, _) {
+    last control.save(_, saved) returned _ and saved.checkpointing_to == old @latest.number
+  }
+
+  @save_control(Control { ..@control, checkpointing_to: @latest.number })
   @pages.flush(@control.checkpoint.page_count)
-  @save_control(Control { ..@control, checkpoint: @latest, log_size, next_number: @next_number() })
+  @save_control(Control {
+    ..@control,
+    checkpoint: @latest,
+    log_size,
+    next_number: @next_number(),
+    checkpointing_to: none,
+  })
 }
 
 fn Store.save_control(edit self, take next: Control) {
