@@ -580,3 +580,11 @@ test "after a crash and then damage to the log, what's read is exactly one commi
 
   expect has_only(600, "{latest}")
 }
+
+test "the records can be copied out when a damaged log also has a torn end" {
+  _ = new_writer()
+  _ = commit_at(1, numbered(0, 5, "old"))
+  flip_byte(logs.path("db", 0), 17)
+  io.open_to_write(logs.path("db", 0)).add("torn")
+  expect has_only(5, "old")
+}
