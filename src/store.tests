@@ -588,3 +588,18 @@ test "the records can be copied out when a damaged log also has a torn end" {
   io.open_to_write(logs.path("db", 0)).add("torn")
   expect has_only(5, "old")
 }
+
+test "no damage to a log stops a read, once every whole commit has had its checkpoint" (
+  seed: u32,
+  kind: LogDamage,
+  torn_end: List<u8>,
+) {
+  // These commits are small, so that the damage is often in an index.
+  _ = new_writer()
+  for number in 1..=3 { _ = commit_at(1, numbered(0, 2, "{number}")) }
+  io.open_to_write(logs.path("db", 0)).add(torn_end)
+
+  var rng = random.new(seed)
+  damage_log(logs.path("db", 0), kind, edit rng)
+  expect has_only(2, "3")
+}
