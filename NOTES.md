@@ -34,8 +34,8 @@
   saved, so after one, the answer is only sure to survive a power cut once another commit succeeds.
 - Reads work on a full disk. Commits and rewinds need some room.
 - Damage is reported, and not repaired. A damaged log stops the commits and rewinds that need it, but
-  `list` can still copy the records out for a new store. Damage to a commit whose checkpoint hadn't
-  begun can't be told from a torn write, so it and any later ones are dropped. If its checkpoint was
-  left half done, every command fails.
+  `list` can still copy the records out for a new store, unless a commit's pages have to be recovered
+  from that log. Damage to a commit whose checkpoint hadn't begun can't be told from a torn write, so
+  it and any later ones are dropped.
 - `init` refuses a folder that has other data in it.
 - Keys, values and notes have to be UTF-8. Keys are compared, and listed, by their bytes.

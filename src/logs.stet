@@ -220,11 +220,16 @@ pub fn read_interval(folder: Path, base: Commit, through: CommitNumber) -> Histo
   interval
 }
 
-// Reads the whole commits that a crash left after those in `interval`. It stops at a torn one, and
+// Reads the whole commits that a crash left from the offset `start` on. It stops at a torn one, and
 // at one that a rewind discarded, which has a number below `next_number`.
-pub fn read_tail(folder: Path, interval: History, next_number: CommitNumber) -> List<Entry> {
-  log = LogFile.open(folder, interval.base.number)
-  var tail = List<Entry>(), offset = interval.end()
+pub fn read_tail(
+  folder: Path,
+  base: Commit,
+  start: Size,
+  next_number: CommitNumber,
+) -> List<Entry> {
+  log = LogFile.open(folder, base.number)
+  var tail = List<Entry>(), offset = start
   while log.entry_at(offset) is some(entry) {
     if entry.commit.number != next_number + tail.size or not log.has_body_of(entry) { break }
     offset = entry.end

@@ -40,24 +40,23 @@ test "only the first change to a page that existed saves an image" {
 
 test "a commit that's torn in its locator, body or index is left out of the tail" {
   interval = two_commits()
-  start = History { base: interval.base }
-  expect read_tail(".", start, 5) == interval.entries
+  expect read_tail(".", interval.base, 0, 5) == interval.entries
 
   file = io.open_to_write(path(".", 4))
   at = each(interval.end_at(1), interval.end_at(1) + 100, interval.end() - 1)
   if each(true, false) { file.resize(at) } else { file.write_at(at, "?") }
-  expect read_tail(".", start, 5) == interval.entries[..1]
+  expect read_tail(".", interval.base, 0, 5) == interval.entries[..1]
 }
 
 test "a torn image takes its commit and all later ones out of the tail" {
   interval = two_commits()
   :image(image) = interval.entries[0].pages[0].earlier else panic("page 0 existed")
   io.open_to_write(path(".", 4)).write_at(image.at, "?")
-  expect read_tail(".", History { base: interval.base }, 5).is_empty()
+  expect read_tail(".", interval.base, 0, 5).is_empty()
 }
 
 test "commits that a rewind discarded aren't a tail" {
-  expect read_tail(".", History { base: two_commits().base }, 7).is_empty()
+  expect read_tail(".", two_commits().base, 0, 7).is_empty()
 }
 
 test "a replay stops at a step that gives the wrong page, even if a later one would hide that" {

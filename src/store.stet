@@ -117,18 +117,20 @@ fn Store.recover_tail(edit self) {
   // What it stages brings the pages from the checkpoint, or any later commit, to the tail's end.
   claim before PageFile.stage(_, staged) {
     last Store.rebuild(_, whole, since, target) returned pages
-      and last logs.read_tail(_, known, _) returned added
+      and last logs.read_interval returned known
+      and last logs.read_tail returned added
       and identical(staged, pages)
       and since == known.entries.size
       and target == since + added.size
       and restores(old @folder, pages, whole, since, target)
   }
 
-  var interval = @newest_interval()
-  tail = logs.read_tail(@folder, interval, @control.next_number)
+  // Only a tail needs the rest of the log, so without one, damage there doesn't stop a read.
+  tail = logs.read_tail(@folder, @control.newest_base(), @control.log_size, @control.next_number)
   if tail.is_empty() { return }
 
   io.sync(@newest_log())
+  var interval = @newest_interval()
   checkpointed = interval.entries.size
   interval.entries.append(tail)
   @pages.stage(@rebuild(interval, checkpointed, interval.entries.size))
