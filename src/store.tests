@@ -107,6 +107,20 @@ test "a failed commit that the history left out, or a rewind went back past, doe
   expect has_only(1, "old")
 }
 
+test "a writer whose commit failed doesn't take the one before for the latest" {
+  var writer = new_writer()
+  _ = writer.commit(numbered(0, 1, "old"), minute(1))
+  writer.checkpoint()
+
+  // The entry is written, but syncing it and cutting it off both fail.
+  Fs.failing_changes = [1, 0]
+  expect writer.commit(numbered(0, 1, "bad"), minute(2)) fails io.Error { .. }
+  disarm_faults()
+
+  _ = writer.rewind(:commit(1)) catch Refusal(_) { rewind_to(1) }
+  expect has_only(1, "old")
+}
+
 test "a writer doesn't build on a log entry that a failed sync left unsaved" {
   _ = new_writer()
   _ = commit_at(1, numbered(0, 300, "old"))
