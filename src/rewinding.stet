@@ -92,6 +92,7 @@ pub fn Store.preview(self, target: Target) -> Work {
 // it after a failure has left the pages half overwritten.
 pub fn Writer.rewind(take self, target: Target) -> Work {
   claim if succeeds { target.accepts(result.target) }
+  claim if old @is_in_doubt { fails }
 
   // It goes to the last retained commit that fits, and is out of reach only if there's none.
   claim every retained: List<History> {

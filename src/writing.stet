@@ -8,6 +8,10 @@ pub type Writer {
   // Set while the files are being changed, so it stays set if that fails halfway.
   is_in_doubt: Bool = false,
 }
+  // Once it may not know what the files hold, nothing that it's asked to do succeeds.
+  claim every pub method {
+    if old @is_in_doubt { fails and @is_in_doubt }
+  }
 
 // Waits until nobody else has the store open, and then clears up after any crash.
 pub fn Writer.open(folder: Path) -> Writer {
@@ -38,6 +42,7 @@ pub fn Writer.open(folder: Path) -> Writer {
 // Makes all the changes or none. If it fails, only opening the store again can tell which.
 pub fn Writer.commit(edit self, changes: Changes, now: Moment, note: Str = "") -> Commit {
   claim if succeeds { logs.append returned _ }
+  claim if fails and logs.append called { @is_in_doubt }
 
   // Reads see just the pages that were logged, and only once they have been.
   claim if succeeds { PageFile.stage called and @store.latest == result }
