@@ -127,6 +127,7 @@ pub fn Writer.rewind(take self, target: Target) -> Work {
   claim never uses files except [files.read, Writer.carry_out]
   claim before Writer.carry_out(_, _, _) { Store.prepare_rewind returned _ }
 
+  @fail_if_in_doubt()
   (route, pages) = @store.prepare_rewind(target)
   work = route.work()
   if work.commits_discarded > 0 { @carry_out(route, pages) }

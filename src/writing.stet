@@ -90,8 +90,12 @@ fn Writer.start_interval(edit self, now: Moment) {
   @interval = History { base: @store.latest }
 }
 
-fn Writer.begin_write(edit self) {
+fn Writer.fail_if_in_doubt(self) {
   if @is_in_doubt { fail Refusal.must_reopen }
+}
+
+fn Writer.begin_write(edit self) {
+  @fail_if_in_doubt()
   @is_in_doubt = true
 }
 
