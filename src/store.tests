@@ -1,5 +1,6 @@
 import random
 import system { FakeDisk }
+import tasks
 import ./workload { Model, apply_to_model, numbered, random_changes, records_of }
 
 with Fs, Disk, FileInfo, FileControl = FakeDisk.new()
@@ -616,4 +617,26 @@ test "no damage to a log stops a read, once every whole commit has had its check
   var rng = random.new(seed)
   damage_log(logs.path("db", 0), kind, edit rng)
   expect has_only(2, "3")
+}
+
+// Keeps the store open for a while, as a long `list` does.
+fn read_slowly(arrival: Duration, length: Duration) -> CommitNumber {
+  _ = tasks.sleep(arrival)
+  store = Store.open("db")
+  _ = tasks.sleep(length)
+  store.latest.number
+}
+
+test "readers that keep overlapping don't hold a rewind up" {
+  _ = new_writer()
+  _ = commit_at(1, numbered(0, 1, "bad"))
+  began = Clock.monotonic()
+  _ = tasks.all(
+    () => {
+      _ = tasks.sleep(50ms)
+      _ = rewind_to(0)
+      expect Clock.monotonic() - began < 1s
+    },
+    () => tasks.map_index(30, index => read_slowly(100ms * index, 250ms)),
+  )
 }
