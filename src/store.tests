@@ -619,12 +619,12 @@ test "no damage to a log stops a read, once every whole commit has had its check
   expect has_only(2, "3")
 }
 
-// Keeps the store open for a while, as a long `list` does.
+// Keeps the store open as a long `list` does, and returns the commit that the files then have.
 fn read_slowly(arrival: Duration, length: Duration) -> CommitNumber {
   _ = tasks.sleep(arrival)
   store = Store.open("db")
   _ = tasks.sleep(length)
-  store.latest.number
+  control.load(store.folder).checkpoint.number
 }
 
 test "readers that keep overlapping don't hold a rewind up" {
@@ -639,4 +639,22 @@ test "readers that keep overlapping don't hold a rewind up" {
     },
     () => tasks.map_index(30, index => read_slowly(100ms * index, 250ms)),
   )
+}
+
+test "a writer waits for the readers that came before it, and for no others" (seed: u32) {
+  _ = new_writer()
+  _ = commit_at(1, Changes())
+
+  var rng = random.new(seed)
+  readers = List.filled_by(8, _ => (10ms * rng.below(40), 10ms * rng.below(40)))
+  is_rewind = each(true, false)
+  (written, seen) = tasks.all(
+    () => {
+      _ = tasks.sleep(205ms)
+      if is_rewind { rewind_to(0).target.number } else { commit_at(2, Changes()) }
+    },
+    () => tasks.map(readers, ((arrival, length)) => read_slowly(arrival, length)),
+  )
+
+  expect seen == readers.map(((arrival, _)) => if arrival > 205ms { written } else { 1 })
 }
