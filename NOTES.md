@@ -27,7 +27,8 @@
   reaches further back than `--keep`. Nothing limits the logs' size.
 - Rule 2 comes before rule 4: even a preview or a refused command first finishes a killed rewind. Until
   someone who may write to the store does that, reads fail.
-- Commands wait for each other. Any number may read at once, or one may write.
+- Commands wait for each other. Any number may read at once, or one may write. New readers wait
+  behind a waiting writer. There's no time limit, so a command that's suspended holds the others up.
 - A commit that's in the log succeeds, with a warning, even if its pages can't be written yet. One
   that exits with 3 may or may not have been made, and `history` tells which. It syncs the newest log
   so that its answer lasts, and fails if it can't. But a disk can drop what a failed sync should have

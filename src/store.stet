@@ -52,6 +52,7 @@ fn may_be_left_by_create(entry: io.Entry) -> Bool {
 }
 
 // Waits for any Writer, and finishes a rewind that was killed. Other readers can go on meanwhile.
+// Drop one Store before you open another, or a Writer that came in between would block you both.
 pub fn Store.open(folder: Path) -> Store {
   claim if succeeds { not result.owes_rewind() }
 
@@ -73,19 +74,14 @@ fn load(folder: Path, access: Access) -> Store {
 
   if not io.exists(control.path(folder)) { fail Refusal.no_store }
 
-  lock = io.lock("{folder}/", shared: access is :reading)
+  lock = wait_for_turn(folder, access)
   saved = control.load(folder)
-  file = match access {
-    :reading => io.open(pages_path(folder))
-    :writing => io.open_to_write(pages_path(folder), create: false)
-  }
-
   var store = Store {
     folder,
     lock,
     latest: saved.checkpoint,
     control: saved,
-    pages: PageFile(file),
+    pages: PageFile(open_pages(folder, access)),
   }
 
   if io.stat(store.newest_log()) is some(log) and log.size > store.control.log_size {
@@ -98,6 +94,21 @@ fn load(folder: Path, access: Access) -> Store {
   }
 
   store
+}
+
+// Readers that keep overlapping would hold the folder's lock forever. So everyone holds a lock on
+// the page file while waiting for that one, and a waiting writer keeps new readers back.
+fn wait_for_turn(folder: Path, access: Access) -> io.Lock {
+  turnstile = open_pages(folder, access)
+  turnstile.lock(shared: access is :reading)
+  io.lock("{folder}/", shared: access is :reading)
+}
+
+fn open_pages(folder: Path, access: Access) -> io.File {
+  match access {
+    :reading => io.open(pages_path(folder))
+    :writing => io.open_to_write(pages_path(folder), create: false)
+  }
 }
 
 fn Store.newest_log(self) -> Path { logs.path(@folder, @control.newest_base().number) }
