@@ -658,3 +658,12 @@ test "a writer waits for the readers that came before it, and for no others" (se
 
   expect seen == readers.map(((arrival, _)) => if arrival > 205ms { written } else { 1 })
 }
+
+test "a rollout that was made while the clock was reset can be undone once it's put right" {
+  now = 1_000_000
+  create("db", Policy {}, minute(now - 5000))
+  _ = commit_at(now - 3000, numbered(0, 1, "good"))
+  _ = commit_at(1, numbered(0, 1, "bad"))
+  _ = commit_at(now, Changes())
+  expect rewind_to(1).target.number == 1 and has_only(1, "good")
+}
