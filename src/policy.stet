@@ -32,6 +32,9 @@ pub fn Policy.expired_count(self, bases: [Commit], now: Moment) -> Size {
   // No interval goes whose last commit is from the period to keep.
   claim every i in 1..=result { not (now - @keep < bases[i].time <= now) }
 
+  // It doesn't go by a commit's age if an earlier commit shows that the clock had gone back.
+  claim every i in 0..result { not (bases[result].time < bases[i].time <= now) }
+
   // With a steady clock, no more is kept than that needs.
   claim if bases.map(base => base.time).is_sorted() {
     every i in result + 1..bases.size { bases[i].time > now - @keep }

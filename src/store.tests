@@ -667,3 +667,19 @@ test "a rollout that was made while the clock was reset can be undone once it's 
   _ = commit_at(now, Changes())
   expect rewind_to(1).target.number == 1 and has_only(1, "good")
 }
+
+test "however often the clock is reset, the store reaches back as far as it has to in true time" (
+  seed: u32,
+) {
+  var rng = random.new(seed), now = 1000
+  var made_at: List<Int> = [now]
+  create("db", Policy { keep: 20m }, minute(now))
+  for _ in 0..15 {
+    now += [0, 1, 9, 30][rng.below(4)]
+    clock = if rng.below(3) == 0 { rng.below(20) } else { now }
+    _ = commit_at(clock, Changes())
+    made_at.push(now)
+    expect Store.open("db").oldest().number
+      <= (made_at.find_last_where(at => at <= now - 20) else 0)
+  }
+}
