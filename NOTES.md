@@ -22,7 +22,8 @@
 - A time picks among the retained commits, so it never brings back one that a rewind discarded.
 - A time in the future is refused. A rewind to the latest commit succeeds, and has nothing to write.
 - Times are the workstation's. If its clock went back, a time picks the highest-numbered commit that
-  fits. If it jumps forward by more than `--keep`, the next commit expires all but the one before it.
+  fits. Putting the clock right after a reset that lasted less than `--keep` costs no history. After
+  any other jump forward by more than `--keep`, the next commit expires all but the one before it.
 - History expires a whole interval at a time, and only when a commit starts a new one, so a quiet store
   reaches further back than `--keep`. Nothing limits the logs' size.
 - Rule 2 comes before rule 4: even a preview or a refused command first finishes a killed rewind. Until

@@ -43,5 +43,13 @@ pub fn Policy.expired_count(self, bases: [Commit], now: Moment) -> Size {
   // A commit from the future doesn't count as recent, or it would hold on to every later log.
   horizon = now - @keep
   recent = bases.find_where(base => horizon < base.time <= now) else bases.size
-  bases[..recent].find_last_where(base => base.time <= horizon) else 0
+
+  // Of the old ones, the latest time counts, and a later commit with an earlier time may be recent.
+  var oldest_kept = 0
+  for index, base in bases[..recent] {
+    is_set_back = base.time < bases[oldest_kept].time <= horizon
+    if base.time <= horizon and not is_set_back { oldest_kept = index }
+  }
+
+  oldest_kept
 }

@@ -30,5 +30,7 @@ test expired_at_minute_100 {
   [0, 40, 40, 41]   => 2
   [0, 10, 20]       => 2  // After a quiet spell, only the latest state is needed.
   [10, 90, 0, 95]   => 0  // The clock was reset for a while.
+  [10, 30, 0, 95]   => 1  // It was reset after a quiet spell.
+  [10, 30, 0, 35]   => 3  // That was long ago.
   [0, 9999, 20, 90] => 2  // The clock was far ahead for a while.
 }
