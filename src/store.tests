@@ -1,3 +1,4 @@
+import file_details
 import random
 import system { FakeDisk }
 import tasks
@@ -682,4 +683,18 @@ test "however often the clock is reset, the store reaches back as far as it has 
     expect Store.open("db").oldest().number
       <= (made_at.find_last_where(at => at <= now - 20) else 0)
   }
+}
+
+// The mode, owner and group.
+fn access_to(name: Str) -> (Int, Int, Int) {
+  found = file_details.metadata("db/{name}", follow: false) else panic("the file was just listed")
+  (found.mode, found.user, found.group)
+}
+
+test "a private store's pages aren't copied into a log that anyone can read" {
+  _ = new_writer()
+  for name in io.list_names("db") { file_details.chmod("db/{name}", 0o600) }
+  _ = commit_at(1, numbered(0, 1, "secret"))
+  _ = commit_at(10, numbered(1, 2, "other"))
+  expect io.list_names("db").map(name => access_to(name).0) == [0o600; 4]
 }
