@@ -698,3 +698,29 @@ test "a private store's pages aren't copied into a log that anyone can read" {
   _ = commit_at(10, numbered(1, 2, "other"))
   expect io.list_names("db").map(name => access_to(name).0) == [0o600; 4]
 }
+
+test "whoever commits, recovers or rewinds, every file keeps the store's permissions and owner" (
+  seed: u32,
+) {
+  _ = new_writer(Policy { keep: 20m })
+  var rng = random.new(seed), now = 0
+  (mode, user, group) = (0o600 + rng.below(0o100), rng.below(3), rng.below(3))
+  for name in io.list_names("db") {
+    file_details.chown("db/{name}", user, group)
+    file_details.chmod("db/{name}", mode)
+  }
+
+  for _ in 0..8 {
+    now += rng.below(10)
+    var writer = Writer.open("db")
+    if rng.below(4) > 0 {
+      _ = writer.commit(numbered(0, 1, "{now}"), minute(now))
+      if rng.below(2) == 0 { writer.checkpoint() }
+    } else {
+      oldest = writer.store.oldest().number
+      _ = writer.rewind(:commit(oldest))
+    }
+
+    for name in io.list_names("db") { expect access_to(name) == (mode, user, group) }
+  }
+}
