@@ -39,5 +39,6 @@
   `list` can still copy the records out for a new store, unless a commit's pages have to be recovered
   from that log. Damage to a commit whose checkpoint hadn't begun can't be told from a torn write, so
   it and any later ones are dropped.
+- A new log gets the permissions and group of `pages`, and its owner too if root makes the commit.
 - `init` refuses a folder that has other data in it.
 - Keys, values and notes have to be UTF-8. Keys are compared, and listed, by their bytes.

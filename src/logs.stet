@@ -32,6 +32,12 @@ fn log_named(name: Str) -> CommitNumber? {
   if name == file_name(log) { log } else { none }
 }
 
+// Makes an empty log. It's going to hold pages, so it gets the page file's permissions and owner.
+pub fn create(log: Path, pages: Path) {
+  io.create_new(log, replacing: pages).sync()
+  io.sync_parent(log)
+}
+
 // Adds a commit to its interval's log. It's durable when this returns.
 pub fn append(
   folder: Path,

@@ -81,7 +81,7 @@ pub fn Writer.checkpoint(edit self) {
 // The checkpoint comes first, so that recovery never needs any log but the newest.
 fn Writer.start_interval(edit self, now: Moment) {
   if @store.is_ahead_of_checkpoint() { @store.write_checkpoint(@interval.end()) }
-  _ = io.open_to_write(logs.path(@store.folder, @store.latest.number))
+  logs.create(logs.path(@store.folder, @store.latest.number), pages_path(@store.folder))
 
   bases = @store.control.bases + [@store.latest]
   expired = @store.control.policy.expired_count(bases, now)
