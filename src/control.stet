@@ -40,5 +40,9 @@ pub fn load(folder: Path) -> Control {
 }
 
 pub fn save(folder: Path, control: Control) {
+  claim if succeeds {
+    any io.save(file, _, durable) returned _ { file == path(folder) and durable }
+  }
+
   io.save(path(folder), damage.sealed(bytes.encode(control)))
 }

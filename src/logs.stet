@@ -171,6 +171,8 @@ pub fn remove_all_but(folder: Path, kept: Set<CommitNumber>) {
 // Replaces a log with a copy of its first bytes. If a writer died just after a failed sync, its
 // entry reads back though it isn't on the disk, and no later sync would save it.
 pub fn rewrite(log: Path, size: Size) {
+  claim if succeeds { io.save_with(path: log, durable: true) returned _ }
+
   file = io.open(log)
   io.save_with(log, add => file.read_with(max_bytes: size, piece => add(piece)))
 }

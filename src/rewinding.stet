@@ -151,6 +151,7 @@ fn Store.resume_rewind(edit self, target: CommitNumber) {
   }
 
   claim if succeeds { not @owes_rewind() }
+  claim before control.save(_, saved) { saved.bases[0] == (old self).oldest() }
 
   // The killed rewind may have left any page torn.
   claim PageFile.read never called

@@ -136,7 +136,9 @@ fn Store.save_control(edit self, take next: Control) {
 fn Store.tidy(self) {
   require not @is_ahead_of_checkpoint()
 
-  // No retained interval loses its log.
+  // It cuts off nothing up to the checkpoint, and no retained interval loses its log.
+  claim before logs.cut(log, _) { log == @newest_log() }
+  claim before io.File.resize(_, size) { size == @control.log_size }
   claim before io.remove(removed, _) {
     any log: CommitNumber {
       removed == logs.path(@folder, log) and @control.bases.all(base => base.number != log)
