@@ -5,6 +5,17 @@
   are discarded for good, so preview first.
 - **How long is an interval, and how much history is retained?** Both are chosen when a store is
   made. By default an interval ends after 5 minutes or 1,000 commits, and 24 hours are retained.
+- **Should history outlive a clock that jumps ahead?** A jump of more than `--keep` looks like a quiet
+  spell, so the next commit deletes history that rule 7 promises. Always keeping some number of
+  intervals as well would soften that, and would keep deleted values on disk for longer.
+- **Should a time be refused if the clock has gone back?** A commit dated 1970 fits every `--ago` and
+  `--at`, even one beyond what `reach` shows, so no time picks a commit before it, and only `--to` can.
+  The alternative is to refuse such a time, and ask for `--to`.
+- **Should a time be refused if its commit was discarded?** Here it picks the retained commit before
+  it, which isn't what the store held then. Refusing would need a record of each rewind.
+- **Must a rewind work on a disk that the rollout filled?** Here it doesn't, though its preview does. It
+  first needs room for the rollout's pages and a copy of the newest log. The alternative is to
+  reserve space, and refuse a commit that doesn't leave enough.
 
 ## Rules that must always hold
 1. After a rewind, I have exactly the records that I had at the commit I chose.
@@ -22,8 +33,9 @@
 - A time picks among the retained commits, so it never brings back one that a rewind discarded.
 - A time in the future is refused. A rewind to the latest commit succeeds, and has nothing to write.
 - Times are the workstation's. If its clock went back, a time picks the highest-numbered commit that
-  fits. Putting the clock right after a reset that lasted less than `--keep` costs no history. After
-  any other jump forward by more than `--keep`, the next commit expires all but the one before it.
+  fits. If it's before the oldest commit, `reach` is negative. Putting it right within `--keep` of such
+  a reset costs no history. After any other jump forward by more than `--keep`, the next commit can
+  expire all but the one before it.
 - History expires a whole interval at a time, and only when a commit starts a new one, so a quiet store
   reaches further back than `--keep`. Nothing limits the logs' size.
 - Rule 2 comes before rule 4: even a preview or a refused command first finishes a killed rewind. Until
@@ -34,7 +46,9 @@
   that exits with 3 may or may not have been made, and `history` tells which. It syncs the newest log
   so that its answer lasts, and fails if it can't. But a disk can drop what a failed sync should have
   saved, so after one, the answer is only sure to survive a power cut once another commit succeeds.
-- Reads work on a full disk. Commits and rewinds need some room.
+- `reach` doesn't look inside the logs. A preview shows whether they're sound.
+- Reads work on a full disk, unless a killed rewind has to be finished. Commits and rewinds need
+  some room.
 - Damage is reported, and not repaired. A damaged log stops the commits and rewinds that need it, but
   `list` can still copy the records out for a new store, unless a commit's pages have to be recovered
   from that log. Damage to a commit whose checkpoint hadn't begun can't be told from a torn write, so

@@ -23,7 +23,9 @@ Build it with `stet build`, which writes tmp/main, and put that on your PATH as 
 - `init` takes `--interval` (5m), `--interval-commits` (1000) and `--keep` (24h). Shorter intervals
   save more images and replay less.
 - It exits with 1 for a refusal or a missing key, 2 for bad arguments or input, and 3 for a failing
-  disk or a damaged store.
+  disk or a damaged store. If only its output is lost, the work is still done, and it exits with 101,
+  or 141 for a closed pipe.
+- Put `--` before a key or a value that starts with a dash.
 
 ## How it works
 
@@ -57,6 +59,7 @@ The numbers are those of the rules in NOTES.md. Each proof is about one call, an
 - If the logs hold such entries, the pages that a rewind rebuilds, written over those of any later
   commit, give exactly the target's pages. It leaves out no interval, and writes every one of those
   pages to its own block before it syncs.
+- A writer whose commit failed as it was being logged refuses to rewind, commit or checkpoint.
 - The proofs stop at pages, and take the two halves separately. These are only tested: the B+ tree that
   keeps records in pages, that a log's index reads back as it was written, and that the page file
   holds the latest commit's pages from one command to the next.
@@ -89,11 +92,15 @@ The numbers are those of the rules in NOTES.md. Each proof is about one call, an
 - Recovery syncs the log before it takes in any commit after the checkpoint, and rebuilds their pages
   exactly, in the sense of rule 1. A writer copies that log afresh before it checkpoints them.
 - A checkpoint trusts only as many pages as the last one had, and syncs before it's recorded.
+- A checkpoint saves its commit's number before it overwrites pages, and a store with that note never
+  opens at an earlier commit.
 - Telling a whole entry from a torn one is only tested.
 
 **7. The reach is kept.**
-- If a commit expires any history, the oldest commit left in `control` is at least `--keep` old. A
-  rewind never changes the oldest. Clearing up removes only logs that `control` doesn't list.
+- If a commit expires any history, the oldest commit left in `control` is at least `--keep` old, by
+  the times that the clock gave. That this holds in true time across a reset is only tested.
+- A rewind never changes the oldest. Clearing up removes only logs that `control` doesn't list, and
+  cuts the newest only where `control` says that the checkpoint ends.
 
 ## What's only tested or checked
 
@@ -103,7 +110,8 @@ The numbers are those of the rules in NOTES.md. Each proof is about one call, an
 - **Tested:** that the proved order of writes is enough to survive kills, power cuts, torn writes and
   failing disks during commits, rewinds and recovery, singly and in long runs with a clock that jumps.
   test/killed.sh kills the real program as it rewinds a million records.
-- **Tested:** damaged files, commands that run at once, and what the commands print.
+- **Tested:** damaged files, commands that run at once and take turns, the files' permissions, and
+  what the commands print.
 - **Checked at run time:** the checksum of each page, image, redo, index and control file that's read,
   and of a page after each step of a replay. Also that no page is waiting for a checkpoint when a
   rewind overwrites the file.
