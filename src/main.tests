@@ -2,7 +2,7 @@
 import tasks
 import server/scenarios {
   power_loss, write_file, CommandResult, check_all_or_nothing, check_concurrent, main_host,
-  run_command, start_command, wait,
+  move_clock, run_command, start_command, wait,
 }
 import ./workload { numbered }
 
@@ -164,6 +164,36 @@ test "a rewind that's refused, or has nothing to do, changes no file" with scena
     }
 
     expect files() == before
+  })
+}
+
+fn clock_went_back() -> CommandResult {
+  refused("the clock went back past that time, so choose a commit from history and give it to --to")
+}
+
+test "after a clock reset, a time that it muddled is refused, and --to still works" with scenarios {
+  with_store(() => {
+    wait(10m)
+    _ = output_of("db set proxy good")
+    since_1970 = Clock.now() - Moment.epoch()
+    move_clock(0s - since_1970)
+    _ = output_of("db set proxy bad")
+    move_clock(since_1970 + 110m)
+    expect output_of("db history").contains("commit 2 at 1970-")
+    if each(true, false) { _ = output_of("db set theme dark") }
+
+    before = files()
+    for rewind in ["db rewind", "db rewind --preview"] {
+      expect run_command("{rewind} --ago 1h") == clock_went_back()
+      expect run_command("{rewind} --at 2020-01-01T00:00:00Z") == clock_went_back()
+      expect run_command("{rewind} --at 1960-01-01T00:00:00Z").stderr.contains("retained history")
+      expect run_command("{rewind} --at 9999-01-01T00:00:00Z")
+        == refused("that time is in the future")
+    }
+
+    expect files() == before
+    _ = output_of("db rewind --to 1")
+    expect output_of("db get proxy") == "good\n"
   })
 }
 
