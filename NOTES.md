@@ -1,6 +1,13 @@
 # Notes
 
 ## Open questions
+- **Should a time be refused when it's later than every commit from before a clock reset?** Say commits
+  0 to 2 are dated 08:00, 08:10 and 1970. The owner asked that `--ago 1h` at 10:00 be refused. But no
+  commit is dated after 09:00, so the owner's rule picks commit 2, and rule 9 forbids a refusal. Here
+  the rules win, so **that rewind still succeeds and leaves the bad rollout in place**, and it takes
+  `--to 1` to undo it. The alternative is to refuse any time that picks a commit dated before an
+  earlier one. That would loosen rule 9, and refuse 08:30 among commits dated 08:00, 08:10, 08:30,
+  08:20 and 08:40, where the owner wants commit 3.
 - **Should a rewind be undoable?** The spec doesn't say. Here it isn't: the commits after the target
   are discarded for good, so preview first.
 - **How long is an interval, and how much history is retained?** Both are chosen when a store is
@@ -8,9 +15,6 @@
 - **Should history outlive a clock that jumps ahead?** A jump of more than `--keep` looks like a quiet
   spell, so the next commit deletes history that rule 7 promises. Always keeping some number of
   intervals as well would soften that, and would keep deleted values on disk for longer.
-- **Should a time be refused if the clock has gone back?** A commit dated 1970 fits every `--ago` and
-  `--at`, even one beyond what `reach` shows, so no time picks a commit before it, and only `--to` can.
-  The alternative is to refuse such a time, and ask for `--to`.
 - **Should a time be refused if its commit was discarded?** Here it picks the retained commit before
   it, which isn't what the store held then. Refusing would need a record of each rewind.
 - **Must a rewind work on a disk that the rollout filled?** Here it doesn't, though its preview does. It
@@ -26,6 +30,10 @@
 5. A page's earlier image is saved at most once per interval.
 6. A commit that I was told of survives a kill or a power cut, and no commit is ever half made.
 7. I can always go back as far as the store was told to keep.
+8. After a rewind to a time, every commit that's retained is dated at or before it, and every commit
+   that it discarded was dated after it.
+9. A time is refused only if it's in the future or no rewind could keep rule 8, and then my files are
+   untouched.
 
 ## Other rules
 - Commit 0 is the empty store. A discarded commit's number is never used again, and is refused as a target.

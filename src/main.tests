@@ -184,12 +184,15 @@ test "after a clock reset, a time that it muddled is refused, and --to still wor
 
     before = files()
     for rewind in ["db rewind", "db rewind --preview"] {
-      expect run_command("{rewind} --ago 1h") == clock_went_back()
+      expect run_command("{rewind} --ago 115m") == clock_went_back()
       expect run_command("{rewind} --at 2020-01-01T00:00:00Z") == clock_went_back()
       expect run_command("{rewind} --at 1960-01-01T00:00:00Z").stderr.contains("retained history")
       expect run_command("{rewind} --at 9999-01-01T00:00:00Z")
         == refused("that time is in the future")
     }
+
+    // No earlier commit is dated after this time. See the open question in NOTES.md.
+    expect output_of("db rewind --ago 1h --preview").starts_with("would rewind to commit 2 ")
 
     expect files() == before
     _ = output_of("db rewind --to 1")
