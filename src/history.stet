@@ -79,6 +79,34 @@ spec fn Target.last_of(self, commits: [Commit]) -> Commit? {
   }
 }
 
+// Whether every commit up to the one numbered `last` is dated at or before the moment, and every
+// later one is dated after it.
+pub spec fn divides_at(intervals: [History], last: Int, moment: Moment) -> Bool {
+  opaque
+  every interval in intervals {
+    every position in 0..=interval.entries.size {
+      commit = interval.commit_at(position)
+      (commit.number <= last) == (commit.time <= moment)
+    }
+  }
+}
+
+// Whether these intervals are as a Writer leaves them. Each starts from the last commit of the one
+// before, and numbers rise throughout. Times may go back, but only at an interval's first entry.
+pub spec fn are_in_order(intervals: [History]) -> Bool {
+  opaque
+  every index, interval in intervals {
+    (index == 0 or intervals[index - 1].latest() == interval.base)
+      and (every older in intervals[..index] { older.latest().number <= interval.base.number })
+      and every position in 1..=interval.entries.size {
+        every earlier in 0..position {
+          (first, second) = (interval.commit_at(earlier), interval.commit_at(position))
+          first.number < second.number and (earlier == 0 or first.time <= second.time)
+        }
+      }
+  }
+}
+
 // If the clock has jumped, this is the choice that discards the fewest commits.
 pub fn History.position_of(self, target: Target) -> Size? {
   claim if result is some(position) {

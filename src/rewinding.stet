@@ -56,6 +56,11 @@ spec fn Store.retains(self, retained: [History]) -> Bool {
     }
 }
 
+// Whether the intervals are as a Writer leaves them, including those that haven't been read.
+spec fn Store.has_in_order(self, retained: [History]) -> Bool {
+  history.are_in_order(retained) and retained.map(interval => interval.base) == @control.bases
+}
+
 // Whether a route leaves out no commit from its starting interval to the latest.
 spec fn Store.is_whole(self, route: Route) -> Bool {
   every retained: List<History> {
@@ -99,6 +104,15 @@ pub fn Writer.rewind(take self, target: Target) -> Work {
     if (old @store).retains(retained) {
       (if succeeds { target.named_in(retained) == result.target })
         and (if fails OutOfReach(_) { target.named_in(retained) is none })
+    }
+  }
+
+  // It keeps no commit from after a time, and discards no other.
+  claim every retained: List<History> {
+    if (old @store).retains(retained)
+        and (old @store).has_in_order(retained)
+        and target is :time(moment) {
+      if succeeds { history.divides_at(retained, result.target.number, moment) }
     }
   }
 

@@ -21,6 +21,7 @@ pub table Refusal | message: Str {
   already_a_store | "there's already a store in that folder"
   folder_in_use   | "that folder has other files in it"
   must_reopen     | "an earlier write failed, so the store has to be opened again"
+  muddled_time    | "the clock went back past that time, so choose a commit from history and give it to --to"
 }
 
 // Holds its lock until it's dropped.

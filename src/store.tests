@@ -433,6 +433,48 @@ test "a time picks the latest commit at or before it, with ties or a clock that 
     == [0, 2, 2, 4, 4, 5]
 }
 
+// Whether keeping this many commits would keep just those that are dated at or before the moment.
+fn keeps_up_to(commits: [Commit], count: Size, moment: Moment) -> Bool {
+  commits[..count].all(kept => kept.time <= moment)
+    and commits[count..].all(discarded => discarded.time > moment)
+}
+
+test "however the clock jumps, a rewind keeps just the commits up to its time, unless none could" (
+  seed: u32,
+) {
+  var rng = random.new(seed), now = minute(0)
+  tick = [1us, 1m][rng.below(2)]
+  _ = new_writer(Policy { interval: tick * 5, interval_commits: 1 + rng.below(5), keep: tick * 15 })
+  for _ in 0..40 {
+    if rng.below(3) > 0 {
+      now += tick * [-20, -3, -1, 0, 0, 1, 1, 2, 4, 20][rng.below(10)]
+      var writer = Writer.open("db")
+      _ = writer.commit(Changes(), now)
+      if rng.below(2) == 0 { writer.checkpoint() }
+      continue
+    }
+
+    before = Store.open("db").commits()
+    moment = before[rng.below(before.size)].time + tick * (rng.below(3) - 1)
+    target = Target.time(moment)
+    counts = List.filled_by(before.size + 1, count => count)
+    match counts.find_where(count => keeps_up_to(before, count, moment)) {
+      none => {
+        writer = Writer.open("db")
+        changes = Fs.changes_tried
+        expect writer.rewind(target) fails Refusal.muddled_time
+        expect Fs.changes_tried == changes
+      }
+      some(0) => expect Writer.open("db").rewind(target) fails OutOfReach { .. }
+      some(count) => {
+        expect Store.open("db").preview(target).target == before[count - 1]
+        _ = Writer.open("db").rewind(target)
+        expect Store.open("db").commits() == before[..count]
+      }
+    }
+  }
+}
+
 test "a damaged image, redo or index stops a rewind before it writes" {
   three_intervals()
   entry = logs.read_interval("db", control.load("db").bases[1], 2).entries[0]
