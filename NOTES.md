@@ -39,11 +39,12 @@
 - Commit 0 is the empty store. A discarded commit's number is never used again, and is refused as a target.
 - Every `set`, `delete` and `apply` makes a commit, even if it changes no record.
 - A time picks among the retained commits, so it never brings back one that a rewind discarded.
-- A time in the future is refused. A rewind to the latest commit succeeds, and has nothing to write.
-- Times are the workstation's. If its clock went back, a time picks the highest-numbered commit that
-  fits. If it's before the oldest commit, `reach` is negative. Putting it right within `--keep` of such
-  a reset costs no history. After any other jump forward by more than `--keep`, the next commit can
-  expire all but the one before it.
+- A time in the future, and one that no retained commit fits, have their own refusals, even if the clock
+  went back. Any step back can muddle a time, however small. Equal times are no step.
+- A rewind to the latest commit has nothing to write. It succeeds, unless it's by a muddled time.
+- Times are the workstation's. If its clock is before the oldest commit, `reach` is negative. Putting
+  it right within `--keep` of such a reset costs no history. After any other jump forward by more than
+  `--keep`, the next commit can expire all but the one before it.
 - History expires a whole interval at a time, and only when a commit starts a new one, so a quiet store
   reaches further back than `--keep`. Nothing limits the logs' size.
 - Rule 2 comes before rule 4: even a preview or a refused command first finishes a killed rewind. Until

@@ -18,6 +18,10 @@ Build it with `stet build`, which writes tmp/main, and put that on your PATH as 
 
 - In place of `--to`, give `--ago 1h` or `--at 2027-01-08T09:00:00Z` for the latest commit at or before
   that time. **A rewind discards the later commits for good.**
+- A time picks the highest-numbered retained commit that's dated at or before it. If a lower-numbered
+  one is dated after it, the clock has muddled that time, and it's refused: choose a commit from
+  `history`, and give it to `--to`. Any other time goes by the dates as they stand, so it can still
+  pick a commit that's dated 1970. If the clock has been wrong, preview first.
 - `apply` commits a JSON object as one transaction, in which `null` deletes a key. `list` prints the
   same form.
 - `init` takes `--interval` (5m), `--interval-commits` (1000) and `--keep` (24h). Shorter intervals

@@ -107,6 +107,33 @@ pub spec fn are_in_order(intervals: [History]) -> Bool {
   }
 }
 
+// Whether the target accepts no commit from this position on.
+pub spec fn Target.rejects_from(self, interval: History, from: Int) -> Bool {
+  every position in 0..=interval.entries.size {
+    if position >= from { not @accepts(interval.commit_at(position)) }
+  }
+}
+
+// Whether the last commit that the target accepts is at this position of the interval `start`.
+pub spec fn Target.last_fits_at(self, intervals: [History], start: Size, position: Size) -> Bool {
+  intervals.get(start) is some(interval)
+    and position <= interval.entries.size
+    and @accepts(interval.commit_at(position))
+    and @rejects_from(interval, position + 1)
+    and every newer in intervals[start + 1..] { @rejects_from(newer, 0) }
+}
+
+// Given the last commit that fits a time, the bases before it tell whether a rewind can keep just
+// the commits that fit.
+pub proof fn bases_decide(intervals: [History], start: Size, position: Size, moment: Moment) {
+  require are_in_order(intervals), Target.time(moment).last_fits_at(intervals, start, position)
+  claim if every index in 0..=start { intervals[index].base.time <= moment } {
+    divides_at(intervals, intervals[start].commit_at(position).number, moment)
+  } else {
+    every last: Int { not divides_at(intervals, last, moment) }
+  }
+}
+
 // If the clock has jumped, this is the choice that discards the fewest commits.
 pub fn History.position_of(self, target: Target) -> Size? {
   claim if result is some(position) {

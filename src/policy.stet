@@ -16,7 +16,7 @@ pub data Policy {
 pub Policy is cli.Cli
 
 // Whether a commit made now starts a new interval. One starts when the clock goes back, so an
-// interval's last commit always has its latest time.
+// interval's last commit always has its latest time. Store.is_muddled relies on that.
 pub fn Policy.is_over(self, interval: History, now: Moment) -> Bool {
   first = interval.entries.first() else return false
   interval.entries.size >= @interval_commits

@@ -12,7 +12,7 @@ pub fn records(found: [Record]) -> Text {
   "\{\n{lines.join(",\n")}\n}"
 }
 
-// The time is in full, so that it picks this commit if it's given to --at.
+// The time is in full, so that this commit fits it if it's given to --at.
 fn commit(made: Commit) -> Text {
   line = "commit {made.number} at {made.time}"
   if made.note.is_empty() { line } else { "{line} {json.quote(made.note)}" }

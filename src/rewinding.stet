@@ -89,6 +89,15 @@ pub fn Store.preview(self, target: Target) -> Work {
     }
   }
 
+  claim every retained: List<History> {
+    if @retains(retained) and @has_in_order(retained) and target is :time(moment) {
+      (if succeeds { history.divides_at(retained, result.target.number, moment) })
+        and (if fails Refusal(:muddled_time) {
+          every last: Int { not history.divides_at(retained, last, moment) }
+        })
+    }
+  }
+
   (route, _) = @prepare_rewind(target)
   route.work()
 }
@@ -107,12 +116,16 @@ pub fn Writer.rewind(take self, target: Target) -> Work {
     }
   }
 
-  // It keeps no commit from after a time, and discards no other.
+  // It keeps no commit from after a time, and discards no other. It calls a time muddled only if
+  // no rewind could do that.
   claim every retained: List<History> {
     if (old @store).retains(retained)
         and (old @store).has_in_order(retained)
         and target is :time(moment) {
-      if succeeds { history.divides_at(retained, result.target.number, moment) }
+      (if succeeds { history.divides_at(retained, result.target.number, moment) })
+        and (if fails Refusal(:muddled_time) {
+          every last: Int { not history.divides_at(retained, last, moment) }
+        })
     }
   }
 
@@ -154,6 +167,8 @@ fn Writer.carry_out(edit self, route: Route, take pages: Pages) {
     last control.save(_, saved) returned _ and saved.rewinding_to == route.target().number
   }
 
+  claim if fails Refusal(refusal) { refusal is :must_reopen }
+
   @checkpoint()
   @store.save_control(Control { ..@store.control, rewinding_to: route.target().number })
   @store.finish_rewind(route, pages)
@@ -187,9 +202,41 @@ fn Store.prepare_rewind(self, target: Target) -> (Route, Pages) {
     }
   }
 
+  claim every retained: List<History> {
+    if @retains(retained) and @has_in_order(retained) and target is :time(moment) {
+      (if succeeds {
+        history.divides_at(retained, result.0.target().number, moment)
+      })
+        and (if fails Refusal(:muddled_time) {
+          every last: Int { not history.divides_at(retained, last, moment) }
+        })
+    }
+  }
+
   route = @route_to(target) else fail OutOfReach { oldest: @oldest(), latest: @latest }
+  if target is :time(moment) and @is_muddled(route, moment) { fail Refusal.muddled_time }
+
   pages = @rebuild(route.history, route.position, route.position)
   (route, pages)
+}
+
+// Whether a commit before the one that a time picked is dated after that time. When the clock goes
+// back, the commit before becomes a base, so there's no need to read the older logs.
+fn Store.is_muddled(self, route: Route, moment: Moment) -> Bool {
+  claim every retained: List<History> {
+    if @has_in_order(retained)
+        and Target.time(moment).last_fits_at(retained, route.start, route.position) {
+      if result {
+        every last: Int { not history.divides_at(retained, last, moment) }
+      } else {
+        history.divides_at(retained, retained[route.start].commit_at(route.position).number, moment)
+      }
+    }
+  } by {
+    history.bases_decide(retained, route.start, route.position, moment)
+  }
+
+  @control.bases[..=route.start].any(base => base.time > moment)
 }
 
 // Searches from the newest interval back. So a commit that ends an interval is found as the base
@@ -207,11 +254,24 @@ fn Store.route_to(self, target: Target) -> Route? {
     }
   }
 
+  claim every retained: List<History> {
+    if succeeds and @retains(retained) and result is some(route) {
+      target.last_fits_at(retained, route.start, route.position)
+        and route.target() == retained[route.start].commit_at(route.position)
+    }
+  }
+
   var later = List<History>(), through = @latest.number
   for index, base in reverse @control.bases {
     invariant through == (@control.bases.get(index) else @latest).number
     invariant every retained: List<History> {
       if @retains(retained) { target.named_in(retained[index..]) is none }
+    }
+
+    invariant every retained: List<History> {
+      if @retains(retained) {
+        every newer in retained[index..] { target.rejects_from(newer, 0) }
+      }
     }
 
     invariant every retained: List<History> {

@@ -429,8 +429,18 @@ test "a time picks the latest commit at or before it, with ties or a clock that 
   _ = new_writer()
   for minutes in [10, 10, 30, 20, 40] { _ = commit_at(minutes, Changes()) }
   store = Store.open("db")
-  expect [9, 10, 19, 20, 35, 40].map(at => Int(store.preview(:time(minute(at))).target.number))
-    == [0, 2, 2, 4, 4, 5]
+  expect [9, 10, 15, 19, 30, 35, 40].map(at => Int(store.preview(:time(minute(at))).target.number))
+    == [0, 2, 2, 2, 4, 4, 5]
+  expect store.preview(:time(minute(each(20, 29)))) fails Refusal.muddled_time
+  expect store.preview(:commit(4)).target.number == 4
+}
+
+test "a time is picked or refused without the logs before its starting interval" {
+  _ = new_writer()
+  for minutes in [10, 30, 20, 40] { _ = commit_at(minutes, Changes()) }
+  for log in 0..2 { io.save(logs.path("db", log), "damaged") }
+  expect Writer.open("db").rewind(:time(minute(29))) fails Refusal.muddled_time
+  expect Writer.open("db").rewind(:time(minute(30))).target.number == 3
 }
 
 // Whether keeping this many commits would keep just those that are dated at or before the moment.
@@ -460,6 +470,7 @@ test "however the clock jumps, a rewind keeps just the commits up to its time, u
     counts = List.filled_by(before.size + 1, count => count)
     match counts.find_where(count => keeps_up_to(before, count, moment)) {
       none => {
+        expect Store.open("db").preview(target) fails Refusal.muddled_time
         writer = Writer.open("db")
         changes = Fs.changes_tried
         expect writer.rewind(target) fails Refusal.muddled_time

@@ -50,6 +50,11 @@ pub fn Writer.commit(edit self, changes: Changes, now: Moment, note: Str = "") -
     last logs.append(_, _, _, _, logged) returned _ and identical(staged, logged)
   }
 
+  // Times never go back among an interval's entries. A rewind to a time relies on that.
+  claim before logs.append(_, interval, logged, _, _) {
+    interval.entries.is_empty() or interval.latest().time <= logged.time
+  }
+
   // If any history expires, the oldest commit that's left is at least `keep` old.
   claim before control.save(_, saved) {
     saved.policy == old @store.control.policy
