@@ -75,6 +75,43 @@ test "half a surrogate pair is refused, and doesn't overwrite another key" with 
   })
 }
 
+fn bad_input(message: Str) -> CommandResult {
+  CommandResult { exit_code: 2, stderr: "settingsdb: {message}\n" }
+}
+
+test "a rollout's bad key is named, with its line, and nothing is committed" with scenarios {
+  with_store(() => {
+    good = `{"net/proxy": "proxy.example", "ui/theme": "light", "old": null}`
+    expect output_of("db apply -", good) == "commit 1\n"
+    write_file(
+      "twice.json",
+      "\{\n\"ui/theme\": \"dark\",\n\"net/proxy\": \"p\",\n\"ui/theme\": null\n}\n",
+    )
+
+    // A repeat's line is that of the comma or brace after it.
+    before = files()
+    expect run_command("db apply twice.json") == bad_input(`"ui/theme": appears twice (line 5)`)
+    for (input, message) in [
+      (`{"net/proxy": "p", "net/port": 8080}`, `"net/port": must be a string`),
+      (`{"printers": {"floor2": "on"}, "ui/theme": null}`, `"printers": must be a string`),
+      (
+        `{"net/proxy": "p", "desk/banner": "a\ud83d", "z": "ok"}`,
+        `"desk/banner": has half of a surrogate pair`,
+      ),
+      // These have no key to name.
+      (`{"a\ufffd": "p", "a\ud83d": "q"}`, "has half of a surrogate pair"),
+      (`{"a": "p" "b": "q"}`, "must be JSON, but has a syntax error at byte 10"),
+      (`[{"a": 1}]`, "must be an object"),
+    ] {
+      expect run_command("db apply -", input: input) == bad_input(message)
+    }
+
+    expect files() == before
+    expect output_of("db list")
+      == "\{\n  \"net/proxy\": \"proxy.example\",\n  \"ui/theme\": \"light\"\n}\n"
+  })
+}
+
 test "whatever fails, a store is made or it isn't" with scenarios {
   scenarios.run(main, autostart: false, () => check_all_or_nothing("db init", reads: ["db list"]))
 }
