@@ -1,4 +1,5 @@
 // These tests run the real main on a simulated machine.
+import random
 import tasks
 import server/scenarios {
   power_loss, write_file, CommandResult, check_all_or_nothing, check_concurrent, main_host,
@@ -109,6 +110,72 @@ test "a rollout's bad key is named, with its line, and nothing is committed" wit
     expect files() == before
     expect output_of("db list")
       == "\{\n  \"net/proxy\": \"proxy.example\",\n  \"ui/theme\": \"light\"\n}\n"
+  })
+}
+
+// Text that's easily taken for JSON's own punctuation, and is sometimes empty or long.
+fn awkward_text(edit rng: random.Rng) -> Text {
+  pieces: List<Text> = [
+    "a",
+    "\"",
+    "\\",
+    ":",
+    ",",
+    "\{",
+    ".",
+    "*",
+    "\n",
+    "é",
+    "😀",
+    "k".repeat(1200),
+  ]
+  List.filled_by(rng.below(4), _ => pieces[rng.below(pieces.size)]).join("")
+}
+
+// A JSON string, in one of two spellings.
+fn spelled(text: Str, edit rng: random.Rng) -> Text {
+  json.quote(text).replace("é", ["é", `\u00e9`][rng.below(2)])
+}
+
+table Mistake  | value: Str                   | reason: Str {
+  number       | "8080"                       | "must be a string"
+  list         | `["secret"]`                 | "must be a string"
+  object       | `{"secret": 1, "secret": 2}` | "must be a string"
+  half_a_pair  | `"secret\": \", \ud83d"`     | "has half of a surrogate pair"
+  repeated_key | `"secret"`                   | "appears twice"
+}
+
+test "however a rollout is written, the key that's named is the wrong one, and no value is shown" (
+  seed: u32,
+  mistake: Mistake,
+) with scenarios {
+  var rng = random.new(seed)
+  keys = Set.of(List.filled_by(5, _ => awkward_text(edit rng))).keys()
+  var members = keys.map(key => {
+    (key, if rng.below(4) > 0 { spelled(awkward_text(edit rng), edit rng) } else { "null" })
+  })
+
+  var bad = rng.below(keys.size)
+  wrong_key = keys[bad]
+  if mistake is :repeated_key {
+    bad += 1 + rng.below(keys.size - bad)
+  } else {
+    _ = members.remove(bad)
+  }
+
+  members.insert(bad, (wrong_key, mistake.value))
+  var input = "{["", "\u{feff}"][rng.below(2)]}\{", line = 0
+  for index, (key, value) in members {
+    gap = ["", " ", "\n", "\r\n"][rng.below(4)]
+    input.add("{if index > 0 { "," } else { "" }}{gap}{spelled(key, edit rng)}{gap}:{gap}{value}")
+    if index == bad { line = input.lines().size }
+  }
+
+  has_line = line > 1 and mistake is not :half_a_pair and not wrong_key.is_empty()
+  place = if has_line { " (line {line})" } else { "" }
+  with_store(() => {
+    expect run_command("db apply -", input: "{input}}")
+      == bad_input("{json.quote(wrong_key)}: {mistake.reason}{place}")
   })
 }
 
