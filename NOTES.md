@@ -34,6 +34,7 @@
    that it discarded was dated after it.
 9. A time is refused only if it's in the future or no rewind could keep rule 8, and then my files are
    untouched.
+10. When a rollout is refused for one of its settings, the key that I'm told of really is wrong.
 
 ## Other rules
 - Commit 0 is the empty store. A discarded commit's number is never used again, and is refused as a target.
@@ -65,3 +66,7 @@
 - A new log gets the permissions and group of `pages`, and its owner too if root makes the commit.
 - `init` refuses a folder that has other data in it.
 - Keys, values and notes have to be UTF-8. Keys are compared, and listed, by their bytes.
+- `apply` names one bad key in full, as a JSON string, with anything unsafe to print escaped. It names
+  none for a syntax error, a file that isn't UTF-8, or a key with half of a surrogate pair.
+- `(line N)` follows, except for line 1, the empty key or half of a surrogate pair. It's where the
+  value starts, but for a repeated key it's the line of the comma or brace after the value.

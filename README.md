@@ -23,7 +23,8 @@ Build it with `stet build`, which writes tmp/main, and put that on your PATH as 
   `history`, and give it to `--to`. Any other time goes by the dates as they stand, so it can still
   pick a commit that's dated 1970. If the clock has been wrong, preview first.
 - `apply` commits a JSON object as one transaction, in which `null` deletes a key. `list` prints the
-  same form.
+  same form. If a setting is wrong, `apply` commits nothing, and names its key but never its value, as
+  in `"net/port": must be a string (line 3)`.
 - `init` takes `--interval` (5m), `--interval-commits` (1000) and `--keep` (24h). Shorter intervals
   save more images and replay less.
 - It exits with 1 for a refusal or a missing key, 2 for bad arguments or input, and 3 for a failing

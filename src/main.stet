@@ -48,7 +48,9 @@ fn one_change(key: Str, value: Str?) -> Changes {
 
 fn read_changes(file: Path?) -> Changes {
   input = io.reader_or_stdin(file).read_all() catch e { fail BadInput { message: "{e}" } }
-  json.decode_strict<Changes>(input) catch e { fail BadInput { message: "{e}" } }
+  json.decode_strict<Changes>(input) catch e {
+    fail BadInput { message: report.bad_rollout(input, e) }
+  }
 }
 
 fn commit(folder: Path, changes: Changes, options: Committing) -> Text {

@@ -35,6 +35,40 @@ pub fn out_of_reach(refusal: OutOfReach) -> Text {
     + "({refusal.oldest.time}) to {refusal.latest.number}, less any that a rewind discarded"
 }
 
+// The key comes from the rollout, since the error's own path is cut short and keeps its escapes, so
+// it could be the name of another key.
+pub fn bad_rollout(rollout: [u8], error: json.Error) -> Text {
+  if error.cause is :invalid | :duplicate_name
+      and error.offset is some(offset)
+      and open_key(rollout[..offset]) is some(key) {
+    place = error.logged_path().cut_text(", line ").1.map(line => " (line {line})") else ""
+    return "{json.quote(key)}: {error.reason}{place}"
+  }
+
+  "{error}"
+}
+
+// Given the start of a flat JSON object, returns the key whose value it stops at or in, if any.
+fn open_key(start: [u8]) -> Text? {
+  var member_at = 0, colon_at: Int? = none, is_quoted = false, is_escaped = false
+  for at, byte in start {
+    if is_escaped {
+      is_escaped = false
+      continue
+    }
+
+    match byte {
+      '"' => is_quoted = not is_quoted
+      '\\' => is_escaped = true
+      '{' | ',' if not is_quoted => (member_at, colon_at) = (at + 1, none)
+      ':' if not is_quoted => colon_at = at
+      else => {}
+    }
+  }
+
+  json.unquote(try start[member_at..try colon_at].trim().utf8())
+}
+
 pub fn commits(retained: [Commit]) -> Text { retained.map(commit).join("\n") }
 
 pub fn reach(found: Reach, now: Moment) -> Text {

@@ -36,6 +36,14 @@ expect_exit 0 "$PROGRAM" db rewind --to 1
 expect_exit 0 "$PROGRAM" db get net/proxy
 expect_text out good
 
+awk 'BEGIN {
+  print "{"
+  for (i = 0; i < 1000000; i++) printf "\"setting%d\": \"on\",\n", i
+  print "\"net/port\": 8080}"
+}' > large.json
+expect_exit 2 "$PROGRAM" db apply large.json
+expect_text err '"net/port": must be a string (line 1000002)'
+
 expect_exit 1 "$PROGRAM" missing list
 expect_text err 'no store'
 
