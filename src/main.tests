@@ -325,6 +325,34 @@ test "a preview or a refusal doesn't clear up after an interrupted commit" with 
   })
 }
 
+// A rewind to commit 1 and a `set` queue behind another command, so the `set` gets in between the
+// rewind's check and its write. It finds that the clock has jumped, and is killed after `lifetime`.
+fn race_rewind(target: Str, jump: Duration, lifetime: Duration) -> CommandResult {
+  _ = output_of("db set a 1")
+  wait(2m)
+  first = start_command("db set a 2")
+  wait(10ms)
+  rewinder = start_command("db rewind {target}")
+  wait(10ms)
+  move_clock(jump)
+  killed = start_command("db set a 3")
+  expect first.wait_for_exit(1m) == 0
+  wait(lifetime)
+  killed.signal(:kill)
+
+  before = files()
+  exit_code = rewinder.wait_for_exit(1m) else panic("nothing else holds the store")
+  expect exit_code == 0 or files() == before
+  CommandResult { exit_code, stdout: rewinder.stdout(), stderr: rewinder.stderr() }
+}
+
+test "a time that's muddled while its rewind waits to write is refused, and changes no file"
+    with scenarios {
+  with_store(() => {
+    expect race_rewind("--ago 1m", -1h, 50ms) == clock_went_back()
+  })
+}
+
 test "reach and history show what can be rewound to, as commits expire or are discarded"
     with scenarios {
   with_store("--keep 65m", () => {
