@@ -353,6 +353,21 @@ test "a time that's muddled while its rewind waits to write is refused, and chan
   })
 }
 
+test "wherever a commit that gets ahead of a rewind is killed, the rewind is exact or changes no file"
+    with scenarios {
+  (target, jump, lifetime) = (each("--ago 1m", "--to 1"), each(-1h, 48h), 5ms * each(0..16))
+  with_store(() => {
+    ran = race_rewind(target, jump, lifetime)
+    if ran.exit_code == 0 {
+      expect output_of("db get a") == "1\n"
+    } else if jump < 0s {
+      expect target == "--ago 1m" and ran == clock_went_back()
+    } else {
+      expect ran.exit_code == 1 and ran.stderr.contains("which has the commits from 2 ")
+    }
+  })
+}
+
 test "reach and history show what can be rewound to, as commits expire or are discarded"
     with scenarios {
   with_store("--keep 65m", () => {
