@@ -72,10 +72,11 @@ fn rewind(folder: Path, options: Rewinding) -> Text {
   if target is :time(moment) and moment > now { fail InTheFuture {} }
 
   // A Writer clears up after a crash as it opens, so any refusal has to come before that.
-  previewed = Store.open(folder).preview(target)
+  reader = Store.open(folder)
+  previewed = reader.preview(target)
   if options.preview { return report.rewind(previewed, is_preview: true) }
 
-  writer = Writer.open(folder)
+  writer = reader.reopen_to_rewind(target)
   work = writer.rewind(target) catch io.Error(cause) { fail Interrupted { cause } }
   report.rewind(work, false)
 }

@@ -17,17 +17,22 @@ pub type Writer {
 pub fn Writer.open(folder: Path) -> Writer {
   claim if succeeds { not result.store.owes_rewind() }
 
+  Writer.recover(load(folder, :writing))
+}
+
+fn Writer.recover(take store: Store) -> Writer {
+  claim if succeeds { not result.store.owes_rewind() }
+
   // No checkpoint rests on another process's log entries until they've been saved afresh.
   claim before Store.write_checkpoint(recovered, size) {
     any logs.rewrite(log, copied) returned _ { log == recovered.newest_log() and copied == size }
   }
 
   claim before PageFile.flush(_, _) {
-    any io.sync(path) returned _ { path == folder }
+    any io.sync(path) returned _ { path == old store.folder }
   }
 
-  var store = load(folder, :writing)
-  io.sync(folder)  // Whoever saved the control file may have died before it was durable.
+  io.sync(store.folder)  // Whoever saved the control file may have died before it was durable.
   if store.is_ahead_of_checkpoint() {
     end = store.newest_interval().end()
     logs.rewrite(store.newest_log(), end)
