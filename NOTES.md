@@ -8,18 +8,6 @@
   `--to 1` to undo it. The alternative is to refuse any time that picks a commit dated before an
   earlier one. That would loosen rule 9, and refuse 08:30 among commits dated 08:00, 08:10, 08:30,
   08:20 and 08:40, where the owner wants commit 3.
-- **Should a rewind be undoable?** The spec doesn't say. Here it isn't: the commits after the target
-  are discarded for good, so preview first.
-- **How long is an interval, and how much history is retained?** Both are chosen when a store is
-  made. By default an interval ends after 5 minutes or 1,000 commits, and 24 hours are retained.
-- **Should history outlive a clock that jumps ahead?** A jump of more than `--keep` looks like a quiet
-  spell, so the next commit deletes history that rule 7 promises. Always keeping some number of
-  intervals as well would soften that, and would keep deleted values on disk for longer.
-- **Should a time be refused if its commit was discarded?** Here it picks the retained commit before
-  it, which isn't what the store held then. Refusing would need a record of each rewind.
-- **Must a rewind work on a disk that the rollout filled?** Here it doesn't, though its preview does. It
-  first needs room for the rollout's pages and a copy of the newest log. The alternative is to
-  reserve space, and refuse a commit that doesn't leave enough.
 
 ## Rules that must always hold
 1. After a rewind, I have exactly the records that I had at the commit I chose.
@@ -29,7 +17,7 @@
    preview doesn't touch them either.
 5. A page's earlier image is saved at most once per interval.
 6. A commit that I was told of survives a kill or a power cut, and no commit is ever half made.
-7. I can always go back as far as the store was told to keep.
+7. I can always go back as far as the store was told to keep, unless the clock jumps ahead by more.
 8. After a rewind to a time, every commit that's retained is dated at or before it, and every commit
    that it discarded was dated after it.
 9. A time is refused only if it's in the future or no rewind could keep rule 8, and then my files are
@@ -39,13 +27,11 @@
 ## Other rules
 - Commit 0 is the empty store. A discarded commit's number is never used again, and is refused as a target.
 - Every `set`, `delete` and `apply` makes a commit, even if it changes no record.
-- A time picks among the retained commits, so it never brings back one that a rewind discarded.
 - A time in the future, and one that no retained commit fits, have their own refusals, even if the clock
   went back. Any step back can muddle a time, however small. Equal times are no step.
 - A rewind to the latest commit has nothing to write. It succeeds, unless it's by a muddled time.
 - Times are the workstation's. If its clock is before the oldest commit, `reach` is negative. Putting
-  it right within `--keep` of such a reset costs no history. After any other jump forward by more than
-  `--keep`, the next commit can expire all but the one before it.
+  it right within `--keep` of such a reset costs no history.
 - History expires a whole interval at a time, and only when a commit starts a new one, so a quiet store
   reaches further back than `--keep`. Nothing limits the logs' size.
 - Rule 2 comes before rule 4: even a preview or a refused command first finishes a killed rewind. Until
@@ -54,8 +40,7 @@
   behind a waiting writer. There's no time limit, so a command that's suspended holds the others up.
 - A commit that's in the log succeeds, with a warning, even if its pages can't be written yet. One
   that exits with 3 may or may not have been made, and `history` tells which. It syncs the newest log
-  so that its answer lasts, and fails if it can't. But a disk can drop what a failed sync should have
-  saved, so after one, the answer is only sure to survive a power cut once another commit succeeds.
+  so that its answer lasts, and fails if it can't.
 - `reach` doesn't look inside the logs. A preview shows whether they're sound.
 - Reads work on a full disk, unless a killed rewind has to be finished. Commits and rewinds need
   some room.

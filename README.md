@@ -17,7 +17,8 @@ Build it with `stet build`, which writes tmp/main, and put that on your PATH as 
     settingsdb office list net/
 
 - In place of `--to`, give `--ago 1h` or `--at 2027-01-08T09:00:00Z` for the latest commit at or before
-  that time. **A rewind discards the later commits for good.**
+  that time. If that one was discarded, it picks the retained commit before it. **A rewind discards the
+  later commits for good,** and can't be undone.
 - A time picks the highest-numbered retained commit that's dated at or before it. If a lower-numbered
   one is dated after it, the clock has muddled that time, and it's refused: choose a commit from
   `history`, and give it to `--to`. Any other time goes by the dates as they stand, so it can still
@@ -31,6 +32,19 @@ Build it with `stet build`, which writes tmp/main, and put that on your PATH as 
   disk or a damaged store. If only its output is lost, the work is still done, and it exits with 101,
   or 141 for a closed pipe.
 - Put `--` before a key or a value that starts with a dash.
+
+## Limits
+
+- **A commit made after the clock jumps ahead by more than `--keep` can expire history,** all but the
+  commit before it. Only commits expire anything, so put the clock right before the next one. Where
+  clocks can't be trusted, give `init` a longer `--keep`, or copy the idle store's folder before a
+  rollout. What has expired can only come back from such a copy.
+- **A rewind needs some room on the disk, and none is reserved.** On a full disk its preview can succeed
+  while it exits with 3. Free enough for the rollout's pages and a copy of the newest log, and run it
+  again. Don't delete the store's own logs to make room.
+- **After a failed sync, what `history` says is only certain once another commit succeeds.** Until then,
+  a power cut can lose a commit that it lists but that was never acknowledged. Once the disk is sound,
+  make an empty commit with `echo '{}' | settingsdb office apply -`, and then read `history`.
 
 ## How it works
 
@@ -78,7 +92,7 @@ The numbers are those of the rules in NOTES.md. Each proof is about one call, an
 - A rewind restores only pages that the logs list as changed after its target. That a commit lists
   only pages that really differ is tested. A checkpoint that's outstanding is written first.
 
-**4. Only a target that's out of reach is refused, and untouched.**
+**4. A target that's out of reach is refused, and untouched.**
 - Of the commits in the retained logs, a rewind or a preview picks the last with the number asked for,
   or the last at or before the time. It says that the target is out of reach only if there's none.
 - Once the store is open, a preview only reads, and a rewind writes nothing until it has found its
@@ -107,6 +121,14 @@ The numbers are those of the rules in NOTES.md. Each proof is about one call, an
 - A rewind never changes the oldest. Clearing up removes only logs that `control` doesn't list, and
   cuts the newest only where `control` says that the checkpoint ends.
 
+**8 and 9. A rewind to a time keeps just the commits up to it.**
+- If a rewind to a time, or its preview, succeeds, every retained commit up to the one that it picks is
+  dated at or before that time, and every later one after it. It says that the clock went back only if
+  no choice of commit could do that.
+- That supposes that the logs are in order: each starts where the last one ended, numbers rise, and
+  times go back only at a log's first entry. That a commit keeps a log's times in that order is proved.
+  The rest of the order is only tested. Rule 4 has what's proved of a refusal's files.
+
 ## What's only tested or checked
 
 - **Tested:** that the parts add up to exactly the chosen commit's records, and every count in a
@@ -115,6 +137,8 @@ The numbers are those of the rules in NOTES.md. Each proof is about one call, an
 - **Tested:** that the proved order of writes is enough to survive kills, power cuts, torn writes and
   failing disks during commits, rewinds and recovery, singly and in long runs with a clock that jumps.
   test/killed.sh kills the real program as it rewinds a million records.
+- **Tested:** rule 10, that the key which `apply` names is a wrong one, and that no value is shown, on
+  random rollouts with awkward keys.
 - **Tested:** damaged files, commands that run at once and take turns, the files' permissions, and
   what the commands print.
 - **Checked at run time:** the checksum of each page, image, redo, index and control file that's read,
