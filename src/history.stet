@@ -123,17 +123,6 @@ pub spec fn Target.last_fits_at(self, intervals: [History], start: Size, positio
     and every newer in intervals[start + 1..] { @rejects_from(newer, 0) }
 }
 
-// Given the last commit that fits a time, the bases before it tell whether a rewind can keep just
-// the commits that fit.
-pub proof fn bases_decide(intervals: [History], start: Size, position: Size, moment: Moment) {
-  require are_in_order(intervals), Target.time(moment).last_fits_at(intervals, start, position)
-  claim if every index in 0..=start { intervals[index].base.time <= moment } {
-    divides_at(intervals, intervals[start].commit_at(position).number, moment)
-  } else {
-    every last: Int { not divides_at(intervals, last, moment) }
-  }
-}
-
 // If the clock has jumped, this is the choice that discards the fewest commits.
 pub fn History.position_of(self, target: Target) -> Size? {
   claim if result is some(position) {

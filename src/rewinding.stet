@@ -242,8 +242,6 @@ fn Store.is_muddled(self, route: Route, moment: Moment) -> Bool {
         history.divides_at(retained, retained[route.start].commit_at(route.position).number, moment)
       }
     }
-  } by {
-    history.bases_decide(retained, route.start, route.position, moment)
   }
 
   @control.bases[..=route.start].any(base => base.time > moment)
