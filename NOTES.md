@@ -1,14 +1,5 @@
 # Notes
 
-## Open questions
-- **Should a time be refused when it's later than every commit from before a clock reset?** Say commits
-  0 to 2 are dated 08:00, 08:10 and 1970. The owner asked that `--ago 1h` at 10:00 be refused. But no
-  commit is dated after 09:00, so the owner's rule picks commit 2, and rule 9 forbids a refusal. Here
-  the rules win, so **that rewind still succeeds and leaves the bad rollout in place**, and it takes
-  `--to 1` to undo it. The alternative is to refuse any time that picks a commit dated before an
-  earlier one. That would loosen rule 9, and refuse 08:30 among commits dated 08:00, 08:10, 08:30,
-  08:20 and 08:40, where the owner wants commit 3.
-
 ## Rules that must always hold
 1. After a rewind, I have exactly the records that I had at the commit I chose.
 2. If a rewind is killed, it finishes before anything is read. I never see half of one.
@@ -23,10 +14,14 @@
 9. A time is refused only if it's in the future or no rewind could keep rule 8, and then my files are
    untouched.
 10. When a rollout is refused for one of its settings, the key that I'm told of really is wrong.
+11. What I'm shown of an earlier commit is exactly what a rewind to it would leave.
+12. An undo alters only keys that still hold what its commit gave them, whatever other commands run at
+    the same time.
+13. Looking, previewing and being refused leave my files as untouched as a rewind's preview does.
 
 ## Other rules
 - Commit 0 is the empty store. A discarded commit's number is never used again, and is refused as a target.
-- Every `set`, `delete` and `apply` makes a commit, even if it changes no record.
+- Every `set`, `delete`, `apply` and `undo` makes a commit, even if it changes no record.
 - A time in the future, and one that no retained commit fits, have their own refusals, even if the clock
   went back. Any step back can muddle a time, however small. Equal times are no step.
 - A rewind to the latest commit has nothing to write. It succeeds, unless it's by a muddled time.
@@ -34,20 +29,20 @@
   it right within `--keep` of such a reset costs no history.
 - History expires a whole interval at a time, and only when a commit starts a new one, so a quiet store
   reaches further back than `--keep`. Nothing limits the logs' size.
-- Rule 2 comes before rule 4: even a preview or a refused command first finishes a killed rewind. Until
+- Rule 2 comes before rules 4 and 13: even a preview or a refused command first finishes a killed rewind. Until
   someone who may write to the store does that, reads fail.
 - Commands wait for each other. Any number may read at once, or one may write. New readers wait
   behind a waiting writer. There's no time limit, so a command that's suspended holds the others up.
 - A commit that's in the log succeeds, with a warning, even if its pages can't be written yet. One
   that exits with 3 may or may not have been made, and `history` tells which. It syncs the newest log
-  so that its answer lasts, and fails if it can't.
+  so that its answer lasts, and fails if it can't. `history KEY` only looks, so it doesn't sync.
 - `reach` doesn't look inside the logs. A preview shows whether they're sound.
 - Reads work on a full disk, unless a killed rewind has to be finished. Commits and rewinds need
   some room.
-- Damage is reported, and not repaired. A damaged log stops the commits and rewinds that need it, but
-  `list` can still copy the records out for a new store, unless a commit's pages have to be recovered
-  from that log. Damage to a commit whose checkpoint hadn't begun can't be told from a torn write, so
-  it and any later ones are dropped.
+- Damage is reported, and not repaired. A damaged log stops the commits, rewinds and looks at the past
+  that need it, but a plain `list` can still copy the records out for a new store, unless a commit's
+  pages have to be recovered from that log. Damage to a commit whose checkpoint hadn't begun can't be
+  told from a torn write, so it and any later ones are dropped.
 - A new log gets the permissions and group of `pages`, and its owner too if root makes the commit.
 - `init` refuses a folder that has other data in it.
 - Keys, values and notes have to be UTF-8. Keys are compared, and listed, by their bytes.
@@ -55,3 +50,9 @@
   none for a syntax error, a file that isn't UTF-8, or a key with half of a surrogate pair.
 - `(line N)` follows, except for line 1, the empty key or half of a surrogate pair. It's where the
   value starts, but for a repeated key it's the line of the comma or brace after the value.
+- When `get` or `list` refuses a muddled time, it advises `--commit` where a rewind advises `--to`.
+- An undo's conflicts follow one line that starts with `settingsdb:`. Each has a line to itself, with
+  anything that's unsafe to print written as a JSON escape.
+- An undo's preview shows the change from today's records to what the undo would leave.
+- An undo waits its turn as a writer before it looks at its commit, so without permission to write it
+  exits with 3, even where it would be refused. Like any commit, it can expire old history.

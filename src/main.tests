@@ -295,7 +295,7 @@ test "after a clock reset, a time that it muddled is refused, and --to still wor
         == refused("that time is in the future")
     }
 
-    // No earlier commit is dated after this time. See the open question in NOTES.md.
+    // No earlier commit is dated after this time, so it isn't muddled.
     expect output_of("db rewind --ago 1h --preview").starts_with("would rewind to commit 2 ")
 
     expect files() == before
