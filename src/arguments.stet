@@ -16,8 +16,8 @@ pub type Command =
   | set(key: Text, value: Text, Committing)  // set one record
   | delete(key: Text, Committing)  // delete one record
   | apply(file: cli.FileOrDash, Committing)  // commit a JSON object of values, where null deletes
-  | get(key: Text)  // print one value
-  | list(prefix: Text?)  // print the records as a JSON object
+  | get(key: Text, Looking)  // print one value
+  | list(prefix: Text?, Looking)  // print the records as a JSON object
   | reach  // show how far back a rewind can go
   | history  // list the commits that a rewind can reach
   | rewind(Rewinding)  // go back to an earlier commit, and discard the later ones
@@ -29,6 +29,23 @@ pub data Committing {
 pub Committing is cli.Cli { note as "-m --note TEXT" }
 
 type Age = Duration where it >= 0s, "can't be negative"
+
+pub data Looking {
+  commit: Int?,  // answer as of this commit
+  at: Moment?,   // or the latest commit at this time, such as 2027-01-08T09:00:00Z
+  ago: Age?,     // or the latest commit this long ago, such as 1h
+}
+  where [commit is not none, at is not none, ago is not none].count(given => given) <= 1,
+    "give at most one of --commit, --at and --ago"
+
+pub Looking is cli.Cli { commit as "--commit COMMIT" }
+
+// Returns none for the records as they are today.
+pub fn Looking.target(self, now: Moment) -> Target? {
+  if @commit is some(number) { return :commit(number) }
+  if @ago is some(age) { return :time(now - age) }
+  :time(try @at)
+}
 
 pub data Rewinding {
   to: Int?,       // the commit to go back to
@@ -42,7 +59,5 @@ pub data Rewinding {
 pub Rewinding is cli.Cli { to as "--to COMMIT" }
 
 pub fn Rewinding.target(self, now: Moment) -> Target {
-  if @to is some(number) { return :commit(number) }
-  if @ago is some(age) { return :time(now - age) }
-  :time(@at else panic("one of the three is given"))
+  Looking { commit: @to, at: @at, ago: @ago }.target(now) else panic("one of the three is given")
 }

@@ -24,8 +24,9 @@ pub type Draft {
   written: Pages,
 }
 
-pub fn Draft.new(base: PageFile, page_count: PageNumber) -> Draft {
-  Draft { base, base_count: page_count, page_count, written: Map() }
+// To see an earlier commit, start with the pages that a rewind to it would write.
+pub fn Draft.new(base: PageFile, page_count: PageNumber, take written: Pages = Map()) -> Draft {
+  Draft { base, base_count: page_count, page_count, written }
 }
 
 // Returns the pages that are new, or that really differ from the committed ones.

@@ -3,8 +3,10 @@ import cli
 import io
 import json
 import system
-import ./arguments { Arguments, Command, Committing, Rewinding }
+import ./arguments { Arguments, Command, Committing, Looking, Rewinding }
 import ./damage { Damaged }
+import ./history { Target }
+import ./node { Record }
 import ./report
 import ./store { OutOfReach, Refusal, Store, Writer }
 import ./tree { Changes }
@@ -28,8 +30,8 @@ fn run(folder: Path, command: Command) -> Text {
     :set(key, value, options) => commit(folder, one_change(key, value), options)
     :delete(key, options) => commit(folder, one_change(key, none), options)
     :apply(file, options) => commit(folder, read_changes(file.path()), options)
-    :get(key) => Store.open(folder).get(as_typed(key)) else fail NoSuchKey {}
-    :list(prefix) => report.records(Store.open(folder).list(as_typed(prefix else "")))
+    :get(key, options) => get(folder, key, options) else fail NoSuchKey {}
+    :list(prefix, options) => report.records(list(folder, prefix else "", options))
     :reach => report.reach(Store.open(folder).reach(), Clock.now())
     :history => report.commits(Store.open(folder).commits())
     :rewind(options) => rewind(folder, options)
@@ -64,12 +66,37 @@ fn commit(folder: Path, changes: Changes, options: Committing) -> Text {
   "commit {made.number}"
 }
 
+fn refuse_future(target: Target, now: Moment) {
+  if target is :time(moment) and moment > now { fail InTheFuture {} }
+}
+
+fn past_target(options: Looking) -> Target? {
+  now = Clock.now()
+  target = try options.target(now)
+  refuse_future(target, now)
+  target
+}
+
+fn get(folder: Path, key: Str, options: Looking) -> Text? {
+  match past_target(options) {
+    some(target) => Store.open(folder).look_back(target).get(as_typed(key))
+    none => Store.open(folder).get(as_typed(key))
+  }
+}
+
+fn list(folder: Path, prefix: Str, options: Looking) -> List<Record> {
+  match past_target(options) {
+    some(target) => Store.open(folder).look_back(target).list(as_typed(prefix))
+    none => Store.open(folder).list(as_typed(prefix))
+  }
+}
+
 fn rewind(folder: Path, options: Rewinding) -> Text {
   claim if options.preview { Writer.rewind never called }
 
   now = Clock.now()
   target = options.target(now)
-  if target is :time(moment) and moment > now { fail InTheFuture {} }
+  refuse_future(target, now)
 
   // A Writer clears up after a crash as it opens, so any refusal has to come before that.
   reader = Store.open(folder)
@@ -81,6 +108,11 @@ fn rewind(folder: Path, options: Rewinding) -> Text {
   report.rewind(work, false)
 }
 
+// `get` and `list` have their own name for a rewind's --to.
+fn explain(refusal: Refusal, command: Command) -> Text {
+  if command is :rewind(_) { refusal.message } else { refusal.message.replace("--to", "--commit") }
+}
+
 fn complain(exit_code: u8, message: Str) -> u8 {
   io.report(exit_code, "settingsdb: {system.unquoted_line(message)}")
 }
@@ -90,7 +122,7 @@ fn main() -> u8 {
   output = run(given.folder.path(), given.command) catch failure {
     return match failure {
       NoSuchKey(_) => complain(exit_refused, "there's no such key")
-      Refusal(refusal) => complain(exit_refused, refusal.message)
+      Refusal(refusal) => complain(exit_refused, explain(refusal, given.command))
       OutOfReach(refusal) => complain(exit_refused, report.out_of_reach(refusal))
       InTheFuture(_) => complain(exit_refused, "that time is in the future")
       Interrupted(e) => complain(

@@ -458,3 +458,57 @@ test "a reader that goes away ends the tool with 141" with scenarios {
     expect process.wait_for_exit(1m) == 141
   })
 }
+
+test "get and list answer as they would after a rewind, and change no file" with scenarios {
+  with_store(() => {
+    roll_out()
+    (looking, rewinding) = each(
+      ("--commit 0", "--to 0"),
+      ("--commit 2", "--to 2"),
+      ("--commit 3", "--to 3"),
+      ("--commit 4", "--to 4"),
+      ("--ago 1h", "--ago 1h"),
+      ("--at {Clock.now() - 65m}", "--to 1"),
+    )
+
+    reads = ["db list", "db list key0001", "db get key00001", "db get key00009"]
+    before = files()
+    shown = reads.map(command => run_command("{command} {looking}"))
+    expect files() == before
+
+    _ = output_of("db rewind {rewinding}")
+    expect reads.map(command => run_command(command)) == shown
+  })
+}
+
+test "get and list refuse the targets that a rewind does" with scenarios {
+  with_store("--keep 65m", () => {
+    roll_out()
+    _ = output_of("db rewind --to 2")
+    _ = output_of("db set a b")
+    before = files()
+    for command in ["db list", "db get a"] {
+      for target in ["0", "3", "6", "-1"] {
+        ran = run_command("{command} --commit {target}")
+        expect ran.exit_code == 1 and ran == run_command("db rewind --to {target}")
+      }
+
+      for time in ["--ago 2h", "--at 9999-01-01T00:00:00Z"] {
+        ran = run_command("{command} {time}")
+        expect ran.exit_code == 1 and ran == run_command("db rewind {time}")
+      }
+
+      for options in ["--commit 1 --ago 1h", "--commit x", "--ago=-1h", "--to 1"] {
+        expect run_command("{command} {options}").exit_code == 2
+      }
+    }
+
+    expect files() == before
+
+    move_clock(-10m)
+    _ = output_of("db set a c")
+    expect run_command(each("db list --ago 0s", "db get a --ago 0s")) == refused(
+      "the clock went back past that time, so choose a commit from history and give it to --commit"
+    )
+  })
+}

@@ -1,6 +1,6 @@
 // The engine. A store is a folder with a control file, a file of pages and a log for each interval.
 // A Store reads one, and a Writer also changes it.
-part writing, rewinding, reach
+part writing, rewinding, reach, looking
 
 import file_trees
 import io

@@ -2,7 +2,9 @@ import file_details
 import random
 import system { FakeDisk }
 import tasks
-import ./workload { Model, apply_to_model, numbered, random_changes, records_of }
+import ./workload {
+  Model, apply_to_model, key_count, key_for, numbered, random_changes, records_of,
+}
 
 with Fs, Disk, FileInfo, FileControl = FakeDisk.new()
 
@@ -776,4 +778,46 @@ test "whoever commits, recovers or rewinds, every file keeps the store's permiss
 
     for name in io.list_names("db") { expect access_to(name) == (mode, user, group) }
   }
+}
+
+// Makes random commits and rewinds, and returns a plain copy of each commit that's retained.
+// The last few commits may have had no checkpoint.
+fn random_history(edit rng: random.Rng) -> List<Made> {
+  var writer = new_writer(Policy { keep: 20m }), now = 0
+  var past: List<Made> = [Made { number: 0, model: Map() }]
+  for _ in 0..14 {
+    now += [0, 0, 1, 2, 9][rng.below(5)]
+    if rng.below(6) == 0 {
+      past.truncate(past.size - rng.below(min(past.size, 3)))
+      _ = writer.rewind(:commit(past[past.size - 1].number))
+      writer = Writer.open("db")
+      continue
+    }
+
+    changes = random_changes(edit rng)
+    past.push(Made { ..past[past.size - 1], number: writer.commit(changes, minute(now)).number })
+    apply_to_model(edit past[past.size - 1].model, changes)
+    past.retain(made => made.number >= writer.store.oldest().number)
+    if rng.below(2) == 0 { writer.checkpoint() }
+  }
+
+  past
+}
+
+test "looking back shows just a retained commit's records, and refuses any other" (seed: u32) {
+  var rng = random.new(seed)
+  past = random_history(edit rng)
+  store = Store.open("db")
+  changes = Fs.changes_tried
+  for number in -1..16 {
+    if past.first_where(made => made.number == number) is some(made) {
+      shown = store.look_back(:commit(number))
+      key = key_for(rng.below(key_count))
+      expect shown.list() == records_of(made.model) and shown.get(key) == made.model.get(key)
+    } else {
+      expect store.look_back(:commit(number)) fails OutOfReach { .. }
+    }
+  }
+
+  expect Fs.changes_tried == changes
 }
