@@ -47,6 +47,8 @@ fn Draft.read(self, number: PageNumber) -> Page {
 
 fn next_of(page: Page) -> PageNumber { page.load_le32(0) }
 
+fn size_of(page: Page) -> Int { page.load_le16(size_offset) }
+
 fn Draft.write(edit self, number: PageNumber, next: PageNumber, contents: [u8] = []) {
   var page = blank_page()
   page.store_le32(0, next)
@@ -84,19 +86,44 @@ pub fn Draft.free_chain(edit self, first: PageNumber) {
   }
 }
 
-pub fn Draft.read_chain(self, first: PageNumber) -> List<u8> {
-  var contents = List<u8>(), number = first
+// Passes on each page's number, and the bytes that it holds.
+fn Draft.follow_chain(self, first: PageNumber, visit: fn(PageNumber, [u8])) {
+  var number = first
 
   // A chain with more pages than the file has must run in a circle.
   for _ in 0..@page_count {
     page = @read(number)
-    end = header_size + Int(page.load_le16(size_offset))
-    contents.extend(page.slice(header_size, end) else fail @base.damage_at(number))
+    end = header_size + size_of(page)
+    visit(number, page.slice(header_size, end) else fail @base.damage_at(number))
     number = next_of(page)
-    if number == no_page { return contents }
+    if number == no_page { return }
   }
 
   fail @base.damage_at(first)
+}
+
+pub fn Draft.read_chain(self, first: PageNumber) -> List<u8> {
+  var contents = List<u8>()
+  @follow_chain(first, (_, held) => contents.extend(held))
+  contents
+}
+
+pub fn Draft.pages_of(self, chain: PageNumber) -> List<PageNumber> {
+  var numbers = List<PageNumber>()
+  @follow_chain(chain, (number, _) => numbers.push(number))
+  numbers
+}
+
+// Returns the pages that hold bytes here, and aren't the same in another draft of the same file.
+pub fn Draft.pages_changed_in(self, other: Draft) -> Set<PageNumber> {
+  var candidates = Set.of(@written.keys() + other.written.keys())
+  for number in other.page_count..@page_count { candidates.add(number) }
+  candidates.filter(number => {
+    if number >= @page_count { return false }
+
+    page = @read(number)
+    size_of(page) > 0 and (number >= other.page_count or other.read(number) != page)
+  })
 }
 
 // Replaces what a chain holds. It keeps its pages as far as they go, so that few of them change.

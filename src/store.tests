@@ -3,7 +3,7 @@ import random
 import system { FakeDisk }
 import tasks
 import ./workload {
-  Model, apply_to_model, key_count, key_for, numbered, random_changes, records_of,
+  Model, apply_to_model, key_count, key_for, numbered, random_changes, random_commit, records_of,
 }
 
 with Fs, Disk, FileInfo, FileControl = FakeDisk.new()
@@ -794,7 +794,7 @@ fn random_history(edit rng: random.Rng) -> List<Made> {
       continue
     }
 
-    changes = random_changes(edit rng)
+    changes = random_commit(edit rng, past[past.size - 1].model)
     past.push(Made { ..past[past.size - 1], number: writer.commit(changes, minute(now)).number })
     apply_to_model(edit past[past.size - 1].model, changes)
     past.retain(made => made.number >= writer.store.oldest().number)

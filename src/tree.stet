@@ -1,5 +1,7 @@
 // The records, in a B+ tree. Each node is a chain, which is one page unless it has a long key or
 // value. Nothing here knows about the log or rewinding, which only see pages.
+part comparing
+
 import bytes
 import ./draft { Draft }
 import ./node { Child, Node, Record }

@@ -2,7 +2,10 @@ import io
 import random
 import system { FakeDisk }
 import ./page_file { PageFile }
-import ./workload { apply_to_model, key_count, key_for, numbered, random_changes, records_of }
+import ./workload {
+  apply_to_model, differences_of, key_count, key_for, numbered, random_changes, random_commit,
+  records_of,
+}
 
 with Fs, Disk, FileInfo, FileControl = FakeDisk.new()
 
@@ -64,4 +67,44 @@ test "leaves that are nearly empty are joined" {
   deletions.retain((key, _) => not key.ends_with("00"))
   apply(edit pages, deletions)
   expect read_root(pages) is :leaf(records) and records.size == 30
+}
+
+test "any two versions of the tree differ just as plain maps do" (seed: u32) {
+  file = PageFile(io.open_to_write("pages"))
+  var pages = Draft(file, 0), model = Map<Text, Text>(), rng = random.new(seed)
+  var versions: List<(Draft, Map<Text, Text>)> = [(copy pages, model)]
+  for _ in 0..12 {
+    changes = random_commit(edit rng, model)
+    apply(edit pages, changes)
+    apply_to_model(edit model, changes)
+    versions.push((copy pages, model))
+
+    for (earlier, records) in [versions[versions.size - 2], versions[rng.below(versions.size)]] {
+      expect differences(earlier, pages) == differences_of(records, model)
+      expect differences(pages, earlier) == differences_of(model, records)
+    }
+  }
+}
+
+test "comparing finds a change at the end of a long value, and reads no distant leaf" {
+  var file = PageFile(io.open_to_write("pages"))
+  long = "v".repeat(20_000)
+  var first = Draft(file, 0), records = numbered(0, 9000, "some value")
+  records["key07000"] = "{long}a"
+  apply(edit first, records)
+  (page_count, leaves) = (first.page_count, outline(first).leaves)
+  file.stage(first.into_changed_pages())
+  file.flush(0)
+
+  before = Draft(file, page_count)
+  var after = Draft(file, page_count)
+  apply(edit after, Map.of_pairs([("key07000", some("{long}b")), ("key08999", none)]))
+  for leaf in leaves[1..leaves.size / 2] {
+    io.open_to_write("pages").write_at(Int(leaf) * 4096, "damaged")
+  }
+
+  expect differences(before, after) == [
+    Difference { key: "key07000", from: "{long}a", to: "{long}b" },
+    Difference { key: "key08999", from: "some value", to: none },
+  ]
 }
