@@ -18,6 +18,8 @@ pub type Command =
   | apply(file: cli.FileOrDash, Committing)  // commit a JSON object of values, where null deletes
   | get(key: Text, Looking)  // print one value
   | list(prefix: Text?, Looking)  // print the records as a JSON object
+  | diff(from: Int, to: Int?)  // compare a commit with another, or with the latest
+  | show(commit: Int)  // print what a commit changed
   | reach  // show how far back a rewind can go
   | history  // list the commits that a rewind can reach
   | rewind(Rewinding)  // go back to an earlier commit, and discard the later ones

@@ -47,12 +47,14 @@ pub fn History.has_changed(self, page: PageNumber) -> Bool {
   @entries.any(entry => entry.pages.has(page))
 }
 
-// Where to rewind to: a commit, or the latest one that was made at or before a time.
-pub type Target = commit(Int) | time(Moment)
+// Where to rewind to, or look: a commit, the last one with a lower number, or the latest one that
+// was made at or before a time.
+pub type Target = commit(Int) | before(Int) | time(Moment)
 
 pub fn Target.accepts(self, candidate: Commit) -> Bool {
   match self {
     :commit(number) => candidate.number == number
+    :before(number) => candidate.number < number
     :time(moment) => candidate.time <= moment
   }
 }
@@ -75,6 +77,7 @@ pub proof fn newer_intervals_win(target: Target, intervals: [History], from: Siz
 spec fn Target.last_of(self, commits: [Commit]) -> Commit? {
   match self {
     :commit(number) => commits.last_where(commit => commit.number == number)
+    :before(number) => commits.last_where(commit => commit.number < number)
     :time(moment) => commits.last_where(commit => commit.time <= moment)
   }
 }

@@ -12,3 +12,28 @@ pub fn Store.look_back(self, target: Target) -> Past {
 pub fn Past.get(self, key: Str) -> Text? { tree.get(@pages, key) }
 
 pub fn Past.list(self, prefix: Str = "") -> List<Record> { tree.list(@pages, prefix) }
+
+fn Store.today(self) -> Past { Past { commit: @latest, pages: @draft() } }
+
+fn Past.differences_to(self, other: Past) -> List<Difference> {
+  tree.differences(@pages, other.pages)
+}
+
+// Compares two commits, in either order. Without `to`, the second is the latest.
+pub fn Store.differences(self, from: Int, to: Int? = none) -> List<Difference> {
+  first = @look_back(:commit(from))
+  first.differences_to(if to is some(number) { @look_back(:commit(number)) } else { @today() })
+}
+
+pub fn Store.changed_by(self, number: Int) -> List<Difference> {
+  (earlier, made) = @look_around(number)
+  earlier.differences_to(made)
+}
+
+// Returns the retained commit before this one, and this one. A rewind leaves gaps in the numbers.
+fn Store.look_around(self, number: Int) -> (Past, Past) {
+  if number == @oldest().number { fail Refusal.oldest_commit }
+
+  made = @look_back(:commit(number))
+  (@look_back(:before(number)), made)
+}

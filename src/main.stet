@@ -32,6 +32,8 @@ fn run(folder: Path, command: Command) -> Text {
     :apply(file, options) => commit(folder, read_changes(file.path()), options)
     :get(key, options) => get(folder, key, options) else fail NoSuchKey {}
     :list(prefix, options) => report.records(list(folder, prefix else "", options))
+    :diff(from, to) => report.differences(Store.open(folder).differences(from, to))
+    :show(number) => report.differences(Store.open(folder).changed_by(number))
     :reach => report.reach(Store.open(folder).reach(), Clock.now())
     :history => report.commits(Store.open(folder).commits())
     :rewind(options) => rewind(folder, options)

@@ -512,3 +512,74 @@ test "get and list refuse the targets that a rewind does" with scenarios {
     )
   })
 }
+
+// Commit 2 is a bad rollout, and commit 3 changes some of the same keys.
+fn spoil_the_office() {
+  baseline = """
+    \{"net/dns": "10.0.0.1", "net/proxy": "good", "ui/font": "sans", "ui/scale": "100",
+    "ui/theme": "light"}
+    """
+  bad = """
+    \{"ui/theme": "dark", "net/proxy": "bad", "net/dns": null, "net/vpn": "", "ui/font": "sans",
+    "ui/scale": "300", "old": null}
+    """
+  later = `{"ui/theme": "blue", "ui/scale": "100", "ui/font": "serif", "sec/lock": "5m"}`
+  expect output_of("db apply - -m baseline", baseline) == "commit 1\n"
+  expect output_of("db apply - -m bad", bad) == "commit 2\n"
+  expect output_of("db apply - -m later", later) == "commit 3\n"
+}
+
+fn object_of(members: [Text]) -> Text { "\{\n  {members.join(",\n  ")}\n}\n" }
+
+test "show and diff print the keys that differ, and change no file" with scenarios {
+  with_store(each("", "--interval-commits 1"), () => {
+    spoil_the_office()
+    before = files()
+    expect output_of("db show 2") == object_of([
+      `"net/dns": {"from": "10.0.0.1", "to": null}`,
+      `"net/proxy": {"from": "good", "to": "bad"}`,
+      `"net/vpn": {"from": null, "to": ""}`,
+      `"ui/scale": {"from": "100", "to": "300"}`,
+      `"ui/theme": {"from": "light", "to": "dark"}`,
+    ])
+
+    expect output_of("db diff 3 2") == object_of([
+      `"sec/lock": {"from": "5m", "to": null}`,
+      `"ui/font": {"from": "serif", "to": "sans"}`,
+      `"ui/scale": {"from": "100", "to": "300"}`,
+      `"ui/theme": {"from": "blue", "to": "dark"}`,
+    ])
+
+    expect output_of("db diff 2") == output_of("db show 3")
+    expect output_of("db diff 0 1") == output_of("db show 1")
+    for same in ["0 0", "2 2", "3"] { expect output_of("db diff {same}") == "\{}\n" }
+    expect files() == before
+
+    _ = output_of("db rewind --to 1")
+    expect output_of("db set net/proxy good") == "commit 4\n"
+    expect output_of("db show 4") == "\{}\n"
+  })
+}
+
+test "a commit that isn't retained is refused, and so is showing the oldest" with scenarios {
+  with_store("--keep 65m", () => {
+    roll_out()
+    _ = output_of("db rewind --to 2")
+    _ = output_of("db set a b")
+    before = files()
+    for command in ["db show", "db diff", "db diff 2"] {
+      for number in [0, 3, 6, -1] {
+        ran = run_command("{command} {number}")
+        expect ran.exit_code == 1 and ran == run_command("db rewind --to {number}")
+      }
+    }
+
+    expect run_command("db show 1")
+      == refused("that's the oldest retained commit, so there's no earlier one to compare it with")
+    for command in ["show", "show x", "show 2 5", "diff", "diff 1 x", "diff 1 2 5"] {
+      expect run_command("db {command}").exit_code == 2
+    }
+
+    expect files() == before
+  })
+}

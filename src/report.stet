@@ -3,13 +3,23 @@ import json
 import ./history { Commit }
 import ./node { Record }
 import ./store { OutOfReach, Reach, Work }
+import ./tree { Difference }
 
 // A JSON object with a line for each record, which `apply` can read back.
 pub fn records(found: [Record]) -> Text {
-  if found.is_empty() { return "\{}" }
+  object(found.map(record => "  {json.quote(record.key)}: {json.quote(record.value)}"))
+}
 
-  lines = found.map(record => "  {json.quote(record.key)}: {json.quote(record.value)}")
-  "\{\n{lines.join(",\n")}\n}"
+pub fn differences(found: [Difference]) -> Text {
+  object(found.map(each => {
+    "  {json.quote(each.key)}: \{\"from\": {value(each.from)}, \"to\": {value(each.to)}}"
+  }))
+}
+
+fn value(held: Str?) -> Text { held.map(json.quote) else "null" }
+
+fn object(lines: [Text]) -> Text {
+  if lines.is_empty() { "\{}" } else { "\{\n{lines.join(",\n")}\n}" }
 }
 
 // The time is in full, so that this commit fits it if it's given to --at.

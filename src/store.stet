@@ -14,13 +14,14 @@ import ./page { PageNumber, Version, page_in }
 import ./page_file { PageFile, Pages }
 import ./plan { Recipes }
 import ./policy { Policy }
-import ./tree { Changes }
+import ./tree { Changes, Difference }
 
 pub table Refusal | message: Str {
   no_store        | "there's no store in that folder"
   already_a_store | "there's already a store in that folder"
   folder_in_use   | "that folder has other files in it"
   must_reopen     | "an earlier write failed, so the store has to be opened again"
+  oldest_commit   | "that's the oldest retained commit, so there's no earlier one to compare it with"
   muddled_time    | "the clock went back past that time, so choose a commit from history and give it to --to"
 }
 

@@ -3,7 +3,8 @@ import random
 import system { FakeDisk }
 import tasks
 import ./workload {
-  Model, apply_to_model, key_count, key_for, numbered, random_changes, random_commit, records_of,
+  Model, apply_to_model, differences_of, key_count, key_for, numbered, random_changes,
+  random_commit, records_of,
 }
 
 with Fs, Disk, FileInfo, FileControl = FakeDisk.new()
@@ -245,6 +246,7 @@ fn work_to(past: [Snapshot], start: Size, target: Size) -> Work {
 fn rewind_both(edit past: List<Snapshot>, target: Target) {
   chosen = match target {
     :commit(number) => past.find_where(each => each.number == number)
+    :before(number) => past.find_last_where(each => each.number < number)
     :time(moment) => past.find_last_where(each => minute(each.minutes) <= moment)
   }
 
@@ -820,4 +822,20 @@ test "looking back shows just a retained commit's records, and refuses any other
   }
 
   expect Fs.changes_tried == changes
+}
+
+test "commits differ just as their plain copies do" (seed: u32) {
+  var rng = random.new(seed)
+  past = random_history(edit rng)
+  store = Store.open("db")
+  for index, made in past {
+    other = past[rng.below(past.size)]
+    expect store.differences(made.number, other.number) == differences_of(made.model, other.model)
+    expect store.differences(made.number) == differences_of(made.model, past[past.size - 1].model)
+    if index == 0 {
+      expect store.changed_by(made.number) fails Refusal.oldest_commit
+    } else {
+      expect store.changed_by(made.number) == differences_of(past[index - 1].model, made.model)
+    }
+  }
 }
