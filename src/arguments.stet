@@ -21,7 +21,7 @@ pub type Command =
   | diff(from: Int, to: Int?)  // compare a commit with another, or with the latest
   | show(commit: Int)  // print what a commit changed
   | reach  // show how far back a rewind can go
-  | history  // list the commits that a rewind can reach
+  | history(key: Text?)  // list the commits that a rewind can reach, or those that changed a key
   | rewind(Rewinding)  // go back to an earlier commit, and discard the later ones
 
 pub data Committing {

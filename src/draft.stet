@@ -41,8 +41,14 @@ pub fn Draft.into_changed_pages(take self) -> Pages {
   changed
 }
 
-fn Draft.read(self, number: PageNumber) -> Page {
+pub fn Draft.read(self, number: PageNumber) -> Page {
   if @written.get(number) is some(page) { page } else { @base.read(number) }
+}
+
+// Moves on to a later commit, given the pages that changed.
+pub fn Draft.advance(edit self, changed: Pages, page_count: PageNumber) {
+  for number, page in changed { @written[number] = page }
+  @page_count = page_count
 }
 
 fn next_of(page: Page) -> PageNumber { page.load_le32(0) }

@@ -273,11 +273,17 @@ pub fn rebuild_page(folder: Path, first: PageChange, replay: [Extent]) -> Page {
       }
     }
 
-    redo = bytes.try_decode<Redo>(read(folder, extent)) else fail damage_at(folder, extent)
-    page = patched(page, redo.patches)
-    if checksum(page) != redo.checksum { fail damage_at(folder, extent) }
+    page = replayed(folder, page, extent)
   }
 
+  page
+}
+
+// What a page becomes with the redo at this extent.
+pub fn replayed(folder: Path, before: Page, extent: Extent) -> Page {
+  redo = bytes.try_decode<Redo>(read(folder, extent)) else fail damage_at(folder, extent)
+  page = patched(before, redo.patches)
+  if checksum(page) != redo.checksum { fail damage_at(folder, extent) }
   page
 }
 

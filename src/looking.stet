@@ -37,3 +37,31 @@ fn Store.look_around(self, number: Int) -> (Past, Past) {
   made = @look_back(:commit(number))
   (@look_back(:before(number)), made)
 }
+
+// The commits after the oldest that changed a key. It goes back once, and replays them all.
+pub fn Store.commits_changing(self, key: Str) -> List<Commit> {
+  (route, rewound) = @prepare_rewind(:commit(@oldest().number))
+  var pages = Draft(@pages, route.target().page_count, rewound)
+  var value = tree.get(pages, key), watched = tree.pages_for(pages, key), found = List<Commit>()
+  for entry in route.history.entries[route.position..] {
+    @replay(entry, edit pages)
+    if not entry.pages.any((number, _) => watched.has(number)) { continue }
+
+    watched = tree.pages_for(pages, key)
+    earlier = replace(edit value, tree.get(pages, key))
+    if value != earlier { found.push(entry.commit) }
+  }
+
+  found
+}
+
+// Takes the pages from the commit before an entry to the entry's own.
+fn Store.replay(self, entry: Entry, edit pages: Draft) {
+  var changed = Pages()
+  for number, change in entry.pages {
+    before = if change.earlier is :new_page { blank_page() } else { pages.read(number) }
+    changed[number] = logs.replayed(@folder, before, change.redo)
+  }
+
+  pages.advance(changed, entry.commit.page_count)
+}

@@ -20,8 +20,8 @@ data InTheFuture {}
 data Interrupted { cause: io.Error }
 data BadInput { message: Text }
 
-// Returns what to print, so that the store isn't locked while a slow reader takes the output.
-fn run(folder: Path, command: Command) -> Text {
+// Returns any lines to print, so that the store isn't locked while a slow reader takes them.
+fn run(folder: Path, command: Command) -> Text? {
   match command {
     :init(policy) => {
       store.create(folder, policy, Clock.now())
@@ -30,12 +30,13 @@ fn run(folder: Path, command: Command) -> Text {
     :set(key, value, options) => commit(folder, one_change(key, value), options)
     :delete(key, options) => commit(folder, one_change(key, none), options)
     :apply(file, options) => commit(folder, read_changes(file.path()), options)
-    :get(key, options) => get(folder, key, options) else fail NoSuchKey {}
+    :get(key, options) => some(get(folder, key, options) else fail NoSuchKey {})
     :list(prefix, options) => report.records(list(folder, prefix else "", options))
     :diff(from, to) => report.differences(Store.open(folder).differences(from, to))
     :show(number) => report.differences(Store.open(folder).changed_by(number))
     :reach => report.reach(Store.open(folder).reach(), Clock.now())
-    :history => report.commits(Store.open(folder).commits())
+    :history(none) => report.commits(Store.open(folder).commits())
+    :history(some(key)) => report.commits(Store.open(folder).commits_changing(as_typed(key)))
     :rewind(options) => rewind(folder, options)
   }
 }
@@ -137,6 +138,6 @@ fn main() -> u8 {
     }
   }
 
-  Console.print(output)
+  if output is some(lines) { Console.print(lines) }
   0
 }

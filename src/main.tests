@@ -583,3 +583,23 @@ test "a commit that isn't retained is refused, and so is showing the oldest" wit
     expect files() == before
   })
 }
+
+test "a key's history has the lines of the commits that changed it" with scenarios {
+  with_store("--keep 1h", () => {
+    spoil_the_office()
+    lines = output_of("db history").lines().map(line => "{line}\n")
+    before = files()
+    expect output_of("db history ui/theme") == lines[1] + lines[2] + lines[3]
+    expect output_of("db history ui/font") == lines[1] + lines[3]
+    expect output_of("db history net/dns") == lines[1] + lines[2]
+    expect output_of("db history net/vpn") == lines[2]
+    for key in ["old", "ui/"] { expect output_of("db history {key}") == "" }
+    expect files() == before
+
+    // This makes commit 3 the oldest.
+    wait(2h)
+    _ = output_of("db delete ui/font")
+    expect timeless(output_of("db history ui/font")) == "commit 4 at TIME\n"
+    expect output_of("db history ui/theme") == ""
+  })
+}

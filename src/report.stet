@@ -79,7 +79,10 @@ fn open_key(start: [u8]) -> Text? {
   json.unquote(try start[member_at..try colon_at].trim().utf8())
 }
 
-pub fn commits(retained: [Commit]) -> Text { retained.map(commit).join("\n") }
+// Returns none if there are no lines.
+pub fn commits(found: [Commit]) -> Text? {
+  if found.is_empty() { none } else { found.map(commit).join("\n") }
+}
 
 pub fn reach(found: Reach, now: Moment) -> Text {
   policy = found.policy

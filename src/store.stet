@@ -7,10 +7,10 @@ import io
 import ./control { Control }
 import ./damage { Damaged }
 import ./draft { Draft }
-import ./history { Commit, CommitNumber, History, Target }
+import ./history { Commit, CommitNumber, Entry, History, Target }
 import ./logs { Contents }
 import ./node { Record }
-import ./page { PageNumber, Version, page_in }
+import ./page { PageNumber, Version, blank_page, page_in }
 import ./page_file { PageFile, Pages }
 import ./plan { Recipes }
 import ./policy { Policy }

@@ -839,3 +839,18 @@ test "commits differ just as their plain copies do" (seed: u32) {
     }
   }
 }
+
+test "a key's history has just the commits whose plain copies differ at that key" (seed: u32) {
+  var rng = random.new(seed)
+  past = random_history(edit rng)
+  store = Store.open("db")
+  for _ in 0..8 {
+    key = key_for(rng.below(key_count))
+    var expected = List<CommitNumber>()
+    for index, made in past[1..] {
+      if made.model.get(key) != past[index].model.get(key) { expected.push(made.number) }
+    }
+
+    expect store.commits_changing(key).map(commit => commit.number) == expected
+  }
+}

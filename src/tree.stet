@@ -38,6 +38,18 @@ pub fn get(pages: Draft, key: Str) -> Text? {
   }
 }
 
+// The pages that `get` reads for a key. Its value can't change unless one of them does.
+pub fn pages_for(pages: Draft, key: Str) -> Set<PageNumber> {
+  if pages.page_count == 0 { return Set.of([root]) }
+
+  var found = Set<PageNumber>(), number = root
+  loop {
+    found.extend(pages.pages_of(number))
+    :branch(children) = read_node(pages, number) else return found
+    number = children[child_for(children, key)].page
+  }
+}
+
 // Returns the records whose keys start with the prefix, in order.
 pub fn list(pages: Draft, prefix: Str) -> List<Record> {
   var found = List<Record>()
