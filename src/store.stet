@@ -1,6 +1,6 @@
 // The engine. A store is a folder with a control file, a file of pages and a log for each interval.
 // A Store reads one, and a Writer also changes it.
-part writing, rewinding, reach, looking
+part writing, rewinding, reach, looking, undoing
 
 import file_trees
 import io
@@ -15,6 +15,7 @@ import ./page_file { PageFile, Pages }
 import ./plan { Recipes }
 import ./policy { Policy }
 import ./tree { Changes, Difference }
+import ./undo { Undo }
 
 pub table Refusal | message: Str {
   no_store        | "there's no store in that folder"

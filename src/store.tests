@@ -854,3 +854,55 @@ test "a key's history has just the commits whose plain copies differ at that key
     expect store.commits_changing(key).map(commit => commit.number) == expected
   }
 }
+
+test "an undo puts back just the keys that hold what its commit gave them" (seed: u32) {
+  var rng = random.new(seed)
+  past = random_history(edit rng)
+  var today = copy past[past.size - 1].model
+  for _ in 0..min(past.size - 1, 3) {
+    index = 1 + rng.below(past.size - 1)
+    (before, given) = (past[index - 1].model, past[index].model)
+    var conflicts = List<Text>(), expected = copy today
+    for key in List.filled_by(key_count, key_for).sorted() {
+      if before.get(key) == given.get(key) or today.get(key) == before.get(key) { continue }
+      if today.get(key) != given.get(key) {
+        conflicts.push(key)
+      } else if before.get(key) is some(value) {
+        expected[key] = value
+      } else {
+        _ = expected.swap_remove(key)
+      }
+    }
+
+    number = past[index].number
+    if not conflicts.is_empty() {
+      files = copy Fs.files
+      expect Writer.open_to_undo("db", number, false) fails Conflicts(refusal)
+        and refusal.keys == conflicts
+      expect Fs.files == files
+    }
+
+    (opened, planned) = Writer.open_to_undo("db", number, keeps_later: not conflicts.is_empty())
+    expect planned == Undo { reverts: differences_of(today, expected), conflicts }
+
+    // At minute 0, nothing is old enough to expire.
+    var writer = opened
+    _ = writer.commit(undo.as_changes(planned.reverts), minute(0))
+    expect writer.store.list() == records_of(expected)
+    today = expected
+  }
+}
+
+test "a killed rewind is finished before the past is read, or an undo is planned" {
+  three_intervals()
+  control.save("db", Control { ..control.load("db"), rewinding_to: 2 })
+  flip_byte("db/pages", 8300)
+  match each(0..4) {
+    0 => expect Store.open("db").look_back(:commit(3)) fails OutOfReach { .. }
+    1 => expect Writer.open_to_undo("db", 3, true) fails OutOfReach { .. }
+    2 => expect Writer.open_to_undo("db", 2, false).1.reverts.size == 600
+    else => expect Store.open("db").commits_changing("key00000").size == 2
+  }
+
+  expect control.load("db").rewinding_to is none and has_only(600, "good")
+}
