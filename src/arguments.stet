@@ -23,12 +23,21 @@ pub type Command =
   | reach  // show how far back a rewind can go
   | history(key: Text?)  // list the commits that a rewind can reach, or those that changed a key
   | rewind(Rewinding)  // go back to an earlier commit, and discard the later ones
+  | undo(commit: Int, Undoing)  // put back what one commit changed, in a new commit
 
 pub data Committing {
   note: Text = "",  // a note to keep with the commit
 }
 
 pub Committing is cli.Cli { note as "-m --note TEXT" }
+
+pub data Undoing {
+  note: Text?,       // a note to keep with the commit, in place of "undo COMMIT"
+  keep_later: Bool,  // leave alone the keys that have changed again, and undo the rest
+  preview: Bool,     // show what would change, and change nothing
+}
+
+pub Undoing is cli.Cli { note as "-m --note TEXT" }
 
 type Age = Duration where it >= 0s, "can't be negative"
 

@@ -3,13 +3,14 @@ import cli
 import io
 import json
 import system
-import ./arguments { Arguments, Command, Committing, Looking, Rewinding }
+import ./arguments { Arguments, Command, Committing, Looking, Rewinding, Undoing }
 import ./damage { Damaged }
 import ./history { Target }
 import ./node { Record }
 import ./report
-import ./store { OutOfReach, Refusal, Store, Writer }
+import ./store { Conflicts, OutOfReach, Refusal, Store, Writer }
 import ./tree { Changes }
+import ./undo
 
 const exit_refused = 1
 const exit_bad_input = 2
@@ -38,6 +39,7 @@ fn run(folder: Path, command: Command) -> Text? {
     :history(none) => report.commits(Store.open(folder).commits())
     :history(some(key)) => report.commits(Store.open(folder).commits_changing(as_typed(key)))
     :rewind(options) => rewind(folder, options)
+    :undo(number, options) => undo_commit(folder, number, options)
   }
 }
 
@@ -60,7 +62,10 @@ fn read_changes(file: Path?) -> Changes {
 
 fn commit(folder: Path, changes: Changes, options: Committing) -> Text {
   note = as_typed(options.note)
-  var writer = Writer.open(folder)
+  commit_and_close(Writer.open(folder), changes, note)
+}
+
+fn commit_and_close(take writer: Writer, changes: Changes, note: Str) -> Text {
   made = writer.commit(changes, Clock.now(), note)
   writer.checkpoint() catch io.Error(e) {
     io.print_error("settingsdb: the commit is safe in the log, but its pages aren't written: {e}")
@@ -111,6 +116,30 @@ fn rewind(folder: Path, options: Rewinding) -> Text {
   report.rewind(work, false)
 }
 
+fn undo_commit(folder: Path, number: Int, options: Undoing) -> Text {
+  note = as_typed(options.note else "undo {number}")
+  (output, planned) = if options.preview {
+    previewed = Store.open(folder).plan_undo(number, options.keep_later)
+    (report.differences(previewed.reverts), previewed)
+  } else {
+    (writer, checked) = Writer.open_to_undo(folder, number, options.keep_later)
+    (commit_and_close(writer, undo.as_changes(checked.reverts), note), checked)
+  }
+
+  if not planned.conflicts.is_empty() {
+    name_conflicts(
+      "these keys have changed again, so the undo leaves them alone",
+      planned.conflicts,
+    )
+  }
+
+  output
+}
+
+fn name_conflicts(message: Str, keys: [Text]) {
+  io.print_error("settingsdb: {message}:\n{report.keys(keys)}")
+}
+
 // `get` and `list` have their own name for a rewind's --to.
 fn explain(refusal: Refusal, command: Command) -> Text {
   if command is :rewind(_) { refusal.message } else { refusal.message.replace("--to", "--commit") }
@@ -127,6 +156,13 @@ fn main() -> u8 {
       NoSuchKey(_) => complain(exit_refused, "there's no such key")
       Refusal(refusal) => complain(exit_refused, explain(refusal, given.command))
       OutOfReach(refusal) => complain(exit_refused, report.out_of_reach(refusal))
+      Conflicts(refusal) => {
+        name_conflicts(
+          "these keys have changed again, so it takes --keep-later to undo the rest",
+          refusal.keys,
+        )
+        exit_refused
+      }
       InTheFuture(_) => complain(exit_refused, "that time is in the future")
       Interrupted(e) => complain(
         exit_store_failed,

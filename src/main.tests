@@ -561,22 +561,25 @@ test "show and diff print the keys that differ, and change no file" with scenari
   })
 }
 
-test "a commit that isn't retained is refused, and so is showing the oldest" with scenarios {
+test "a commit that isn't retained is refused, and so is showing or undoing the oldest"
+    with scenarios {
   with_store("--keep 65m", () => {
     roll_out()
     _ = output_of("db rewind --to 2")
     _ = output_of("db set a b")
     before = files()
-    for command in ["db show", "db diff", "db diff 2"] {
+    for command in ["db show", "db diff", "db diff 2", "db undo", "db undo --preview"] {
       for number in [0, 3, 6, -1] {
         ran = run_command("{command} {number}")
         expect ran.exit_code == 1 and ran == run_command("db rewind --to {number}")
       }
     }
 
-    expect run_command("db show 1")
+    expect run_command(each("db show 1", "db undo 1", "db undo 1 --preview"))
       == refused("that's the oldest retained commit, so there's no earlier one to compare it with")
-    for command in ["show", "show x", "show 2 5", "diff", "diff 1 x", "diff 1 2 5"] {
+    for command in [
+      "show", "show x", "show 2 5", "diff", "diff 1 x", "diff 1 2 5", "undo", "undo x",
+    ] {
       expect run_command("db {command}").exit_code == 2
     }
 
@@ -601,5 +604,119 @@ test "a key's history has the lines of the commits that changed it" with scenari
     _ = output_of("db delete ui/font")
     expect timeless(output_of("db history ui/font")) == "commit 4 at TIME\n"
     expect output_of("db history ui/theme") == ""
+  })
+}
+
+const refusing =
+  "settingsdb: these keys have changed again, so it takes --keep-later to undo the rest:\n"
+
+const keeping = "settingsdb: these keys have changed again, so the undo leaves them alone:\n"
+
+test "a bad rollout is undone alone, once its conflicts are left to the later commit"
+    with scenarios {
+  with_store(() => {
+    spoil_the_office()
+    before = files()
+    for command in ["db undo 2", "db undo 2 --preview"] {
+      expect run_command(command)
+        == CommandResult { exit_code: 1, stderr: refusing + "\"ui/theme\"\n" }
+    }
+
+    reverts = object_of([
+      `"net/dns": {"from": null, "to": "10.0.0.1"}`,
+      `"net/proxy": {"from": "bad", "to": "good"}`,
+      `"net/vpn": {"from": "", "to": null}`,
+    ])
+
+    kept = CommandResult { exit_code: 0, stdout: reverts, stderr: keeping + "\"ui/theme\"\n" }
+    expect run_command("db undo 2 --keep-later --preview") == kept
+    expect files() == before
+
+    expect run_command("db undo 2 --keep-later") == CommandResult { ..kept, stdout: "commit 4\n" }
+    expect output_of("db show 4") == reverts
+    expect output_of("db diff 1") == object_of([
+      `"sec/lock": {"from": null, "to": "5m"}`,
+      `"ui/font": {"from": "sans", "to": "serif"}`,
+      `"ui/theme": {"from": "light", "to": "blue"}`,
+    ])
+  })
+}
+
+test "an undo is an ordinary commit, even if it changes nothing" with scenarios {
+  with_store(() => {
+    for value in ["good", "bad", "other", "bad"] { _ = output_of("db set a {value}") }
+    expect output_of("db undo 2") == "commit 5\n" and output_of("db get a") == "good\n"
+    expect output_of("db undo 2 --preview") == "\{}\n"
+    expect output_of("db undo 2 -m again") == "commit 6\n"
+    expect output_of("db undo 5") == "commit 7\n" and output_of("db get a") == "bad\n"
+    expect timeless(output_of("db history")).lines()[4..] == [
+      "commit 4 at TIME",
+      `commit 5 at TIME "undo 2"`,
+      `commit 6 at TIME "again"`,
+      `commit 7 at TIME "undo 5"`,
+    ]
+
+    _ = output_of("db rewind --to 5")
+    expect output_of("db get a") == "good\n"
+    expect run_command("db undo 5 --preview -m {system.decode_file_name([0xff])}").exit_code == 2
+  })
+}
+
+test "every conflict is named as a JSON string on its own line, in order" (drawn: List<Text>)
+    with scenarios {
+  awkward: List<Text> = ["", "a\nb", "\"\\", "\u{7f}\u{9b}\u{2028}\u{202e}", "k".repeat(9000)]
+  keys = Set.of(awkward + drawn).keys()
+  with_store(() => {
+    for value in ["first", "second"] {
+      _ = output_of("db apply -", json.encode(Map.of(keys, key => (key, value))))
+    }
+
+    ran = run_command("db undo 1")
+    named = ran.stderr.strip_prefix(refusing) else panic("the refusal comes first")
+    expect ran.exit_code == 1 and ran.stdout == ""
+    expect named.lines().map(line => json.decode<Text>(line)) == keys.sorted()
+  })
+}
+
+test "looking, previewing or a refused undo works on a full disk, and clears nothing up"
+    with scenarios {
+  with_store(() => {
+    _ = output_of("db set a 1")
+    _ = output_of("db set a 2")
+
+    // This is room for the log's entry, but not for the new pages too.
+    main_host().edit_disk(disk => { disk.free_bytes = 12_000 })
+    expect run_command("db set b {"v".repeat(9000)}").stderr.contains("safe in the log")
+    main_host().edit_disk(disk => { disk.free_bytes = 0 })
+
+    before = files()
+    for look in [
+      "get a --commit 1", "list --ago 0s", "diff 0", "show 3", "history b", "undo 3 --preview",
+    ] {
+      expect not output_of("db {look}").is_empty()
+    }
+
+    for number in [0, 1, 4] { expect run_command("db undo {number}").exit_code == 1 }
+    expect files() == before
+  })
+}
+
+test "whatever fails, an undo is whole or isn't made" with scenarios {
+  with_store(() => {
+    roll_out()
+    check_all_or_nothing("db undo 3", reads: ["db list"])
+  })
+}
+
+test "an undo and another command at once act as if one ran after the other" with scenarios {
+  set_time_limit(120s)
+  with_store(() => {
+    _ = output_of("db apply -", `{"a": "good", "b": "good"}`)
+    _ = output_of("db apply -", `{"a": "bad", "b": "bad"}`)
+    check_concurrent(
+      each("db undo 2", "db undo 2 --keep-later"),
+      each("db set a mine", "db delete b", "db rewind --to 1", "db undo 2", "db diff 1"),
+      reads: ["db list"],
+    )
   })
 }

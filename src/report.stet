@@ -22,6 +22,16 @@ fn object(lines: [Text]) -> Text {
   if lines.is_empty() { "\{}" } else { "\{\n{lines.join(",\n")}\n}" }
 }
 
+// One JSON string to a line. Standard error has its own escapes for what's unsafe to print, which
+// aren't JSON, so this leaves it none to make.
+pub fn keys(named: [Text]) -> Text {
+  named.map(key => json.quote(key).chars.map(escaped_if_unsafe).join("")).join("\n")
+}
+
+fn escaped_if_unsafe(char: Char) -> Text {
+  if char.is_unsafe_to_print() { `\u` + Int(char).hex(4) } else { "{char}" }
+}
+
 // The time is in full, so that this commit fits it if it's given to --at.
 fn commit(made: Commit) -> Text {
   line = "commit {made.number} at {made.time}"
