@@ -7,19 +7,23 @@ import ./tree { Difference }
 
 // A JSON object with a line for each record, which `apply` can read back.
 pub fn records(found: [Record]) -> Text {
-  object(found.map(record => "  {json.quote(record.key)}: {json.quote(record.value)}"))
+  object(found, record => "  {json.quote(record.key)}: {json.quote(record.value)}")
 }
 
 pub fn differences(found: [Difference]) -> Text {
-  object(found.map(each => {
+  object(found, each => {
     "  {json.quote(each.key)}: \{\"from\": {value(each.from)}, \"to\": {value(each.to)}}"
-  }))
+  })
 }
 
 fn value(held: Str?) -> Text { held.map(json.quote) else "null" }
 
-fn object(lines: [Text]) -> Text {
-  if lines.is_empty() { "\{}" } else { "\{\n{lines.join(",\n")}\n}" }
+// It makes the lines itself, since a list of them that's passed in takes more memory.
+fn object<T>(items: [T], line_for: fn(T) -> Text) -> Text {
+  if items.is_empty() { return "\{}" }
+
+  lines = items.map(line_for)
+  "\{\n{lines.join(",\n")}\n}"
 }
 
 // One JSON string to a line. Standard error has its own escapes for what's unsafe to print, which
