@@ -1,0 +1,42 @@
+#!/bin/sh
+# Finds and undoes a small rollout among a million records, and then one that changed them all.
+set -eu
+
+rollout() {
+  awk -v count="$1" -v word="$2" 'BEGIN {
+    printf "{"
+    for (i = 0; i < count; i++) printf "%s\"app%d/setting%d\": \"%s %d\"\n", i ? "," : "", i / 50, i, word, i
+    print "}"
+  }' | "$PROGRAM" db apply - -m "$2"
+}
+
+expect_same() {
+  [ "$1" = "$2" ] || { echo "expected '$2', but got '$1'"; exit 1; }
+}
+
+key=app0/setting7
+"$PROGRAM" db init
+rollout 1000000 good
+"$PROGRAM" db list > good.json
+rollout 10 bad
+rollout 3 later
+
+expect_same "$("$PROGRAM" db get $key --commit 1)" "good 7"
+expect_same "$("$PROGRAM" db history $key | cut -d ' ' -f 2 | paste -s -d ' ')" "1 2"
+expect_same "$("$PROGRAM" db show 2 | grep -c '"from": "good .*"to": "bad ')" 10
+expect_same "$("$PROGRAM" db undo 2 --keep-later 2> conflicts)" "commit 4"
+expect_same "$(grep -c '^"' conflicts)" 3
+expect_same "$("$PROGRAM" db diff 1 | grep -c '"from"')" 3
+
+rollout 1000000 worse
+expect_same "$("$PROGRAM" db show 5 | grep -c '"to": "worse ')" 1000000
+"$PROGRAM" db list --commit 1 | cmp - good.json
+
+code=0
+"$PROGRAM" db undo 1 2> conflicts || code=$?
+expect_same "$code $(grep -c '^"' conflicts)" "1 1000000"
+
+"$PROGRAM" db undo 5
+"$PROGRAM" db undo 3
+"$PROGRAM" db undo 2
+"$PROGRAM" db list | cmp - good.json
