@@ -21,7 +21,7 @@ pub type Draft {
   pub readonly base: read PageFile,
   base_count: PageNumber,
   pub readonly page_count: PageNumber,
-  written: Pages,
+  pub readonly written: Pages,
 }
 
 // To see an earlier commit, start with the pages that a rewind to it would write.

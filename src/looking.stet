@@ -5,6 +5,33 @@ part of store
 pub type Past { pub readonly commit: Commit, pages: Draft }
 
 pub fn Store.look_back(self, target: Target) -> Past {
+  claim never uses files except [files.read]
+
+  // It picks the same commit as a rewind, and refuses the same targets.
+  claim every retained: List<History> {
+    if @retains(retained) {
+      (if succeeds { target.named_in(retained) == result.commit })
+        and (if fails OutOfReach(_) { target.named_in(retained) is none })
+    }
+  }
+
+  claim every retained: List<History> {
+    if @retains(retained) and @has_in_order(retained) and target is :time(moment) {
+      (if succeeds { history.divides_at(retained, result.commit.number, moment) })
+        and (if fails Refusal(:muddled_time) {
+          every last: Int { not history.divides_at(retained, last, moment) }
+        })
+    }
+  }
+
+  // The pages that it lays over the file make the store exactly as it was at that commit.
+  claim if succeeds {
+    last Store.prepare_rewind returned (taken, _)
+      and result.commit == taken.target()
+      and result.pages.page_count == result.commit.page_count
+      and @is_rewound_by(taken, result.pages.written)
+  }
+
   (route, pages) = @prepare_rewind(target)
   Past { commit: route.target(), pages: Draft(@pages, route.target().page_count, pages) }
 }
@@ -21,11 +48,15 @@ fn Past.differences_to(self, other: Past) -> List<Difference> {
 
 // Compares two commits, in either order. Without `to`, the second is the latest.
 pub fn Store.differences(self, from: Int, to: Int? = none) -> List<Difference> {
+  claim never uses files except [files.read]
+
   first = @look_back(:commit(from))
   first.differences_to(if to is some(number) { @look_back(:commit(number)) } else { @today() })
 }
 
 pub fn Store.changed_by(self, number: Int) -> List<Difference> {
+  claim never uses files except [files.read]
+
   (earlier, made) = @look_around(number)
   earlier.differences_to(made)
 }
@@ -40,6 +71,8 @@ fn Store.look_around(self, number: Int) -> (Past, Past) {
 
 // The commits after the oldest that changed a key. It goes back once, and replays them all.
 pub fn Store.commits_changing(self, key: Str) -> List<Commit> {
+  claim never uses files except [files.read]
+
   (route, rewound) = @prepare_rewind(:commit(@oldest().number))
   var pages = Draft(@pages, route.target().page_count, rewound)
   var value = tree.get(pages, key), watched = tree.pages_for(pages, key), found = List<Commit>()

@@ -117,6 +117,15 @@ fn rewind(folder: Path, options: Rewinding) -> Text {
 }
 
 fn undo_commit(folder: Path, number: Int, options: Undoing) -> Text {
+  claim if options.preview {
+    Writer.open_to_undo never called and Writer.commit never called
+  }
+
+  claim Writer.commit.calls.size <= 1
+  claim before Writer.commit(_, changes, _, _) {
+    any Writer.open_to_undo returned opened { changes == undo.as_changes(opened.1.reverts) }
+  }
+
   note = as_typed(options.note else "undo {number}")
   (output, planned) = if options.preview {
     previewed = Store.open(folder).plan_undo(number, options.keep_later)

@@ -4,9 +4,33 @@ import ./tree { Changes, Difference }
 // Both lists are in order of their keys. A revert goes from today's value to the earlier one.
 pub data Undo { reverts: List<Difference>, conflicts: List<Text> }
 
+spec fn value_today(change: Difference, since: Changes) -> Text? {
+  if since.has(change.key) { since[change.key] } else { change.to }
+}
+
 // `made` is what the commit changed, and `since` has today's value of each key that's no longer as
 // the commit left it.
 pub fn plan(made: [Difference], since: Changes) -> Undo {
+  // It puts back the keys that hold what the commit gave them, and names those that hold neither
+  // that nor what they had before.
+  claim result.reverts
+    == made
+      .filter(change => value_today(change, since) == change.to)
+      .map(change => Difference { key: change.key, from: change.to, to: change.from })
+  claim result.conflicts
+    == made
+      .filter(
+        change => value_today(change, since) != change.to
+          and value_today(change, since) != change.from
+      )
+      .map(change => change.key)
+
+  // It overwrites no later work, and writes nothing but what the commit replaced.
+  claim every revert in result.reverts {
+    (since.get(revert.key) else revert.from) == revert.from
+      and made.has(Difference { key: revert.key, from: revert.to, to: revert.from })
+  }
+
   var undo = Undo { reverts: [], conflicts: [] }
   for change in made {
     today = since.get(change.key) else change.to
@@ -22,6 +46,12 @@ pub fn plan(made: [Difference], since: Changes) -> Undo {
 
 // The transaction that makes these differences.
 pub fn as_changes(differences: [Difference]) -> Changes {
+  claim every key, value in result {
+    differences.any(each => each.key == key and each.to == value)
+  }
+
+  claim every each in differences { result.has(each.key) }
+
   Map.of(differences, each => (each.key, each.to))
 }
 

@@ -6,6 +6,10 @@ pub data Conflicts { keys: List<Text> }
 
 // Unless it's told to keep the later values, it refuses any conflict.
 pub fn Store.plan_undo(self, number: Int, keeps_later: Bool) -> Undo {
+  claim never uses files except [files.read]
+  claim if succeeds { keeps_later or result.conflicts.is_empty() }
+  claim if fails Conflicts(refusal) { not keeps_later and not refusal.keys.is_empty() }
+
   (earlier, made) = @look_around(number)
   planned = undo.plan(earlier.differences_to(made), undo.as_changes(made.differences_to(@today())))
   if not keeps_later and not planned.conflicts.is_empty() {
@@ -18,6 +22,21 @@ pub fn Store.plan_undo(self, number: Int, keeps_later: Bool) -> Undo {
 // Plans under the Writer's own lock, so that no other command can get in before the commit. A
 // Writer clears up after a crash as it opens, so any refusal has to come before that.
 pub fn Writer.open_to_undo(folder: Path, number: Int, keeps_later: Bool) -> (Writer, Undo) {
+  // It takes one turn, as a writer, and the plan comes from that turn.
+  claim wait_for_turn.calls.size <= 1
+  claim before wait_for_turn(_, access) { access is :writing }
+  claim before Store.plan_undo(planner, _, _) {
+    wait_for_turn returned _ and not planner.owes_rewind()
+  }
+
+  claim if succeeds {
+    last Store.plan_undo(_, number, keeps_later) returned planned and planned == result.1
+  }
+
+  // Once the store is open, nothing is written until the plan is made, but to finish a rewind.
+  claim never uses files except [files.read, load, Writer.recover]
+  claim before Writer.recover(recovered) { recovered.owes_rewind() or Store.plan_undo returned _ }
+
   var store = load(folder, :writing)
   if store.owes_rewind() {
     writer = Writer.recover(store)
