@@ -1,7 +1,8 @@
 # settingsdb
 
 A key-value store that rewinds its own file to a recent commit, so that a bad rollout can be undone
-without fetching a backup. Keys and values are text of any length.
+without fetching a backup. It can also show what a commit changed, and undo that commit alone. Keys
+and values are text of any length.
 
 Build it with `stet build`, which writes tmp/main, and put that on your PATH as `settingsdb`.
 
@@ -33,6 +34,29 @@ Build it with `stet build`, which writes tmp/main, and put that on your PATH as 
   or 141 for a closed pipe.
 - Put `--` before a key or a value that starts with a dash.
 
+## Finding a bad rollout, and undoing it alone
+
+    settingsdb office history net/proxy         # the commits that changed this key
+    settingsdb office show 2                    # what commit 2 changed
+    settingsdb office diff 1                    # commit 1 against the latest, or give a second number
+    settingsdb office get net/proxy --commit 1  # or --at or --ago, and `list` takes them too
+    settingsdb office undo 2 --preview          # what would change, as `diff` prints it
+    settingsdb office undo 2
+
+- `get` and `list` pick and refuse targets as a rewind does, and answer as they would after it.
+- `diff` and `show` print a JSON object with a line for each key that differs, such as
+  `"net/proxy": {"from": "good", "to": null}`. An absent key is `null`. Setting a key to the value that
+  it already had is no change.
+- `undo N` makes one new commit, noted `undo N` unless you give `-m`, and discards nothing. Of the keys
+  that N changed, it puts back those that hold what N gave them, and leaves those that are already as
+  they were before N. The commit is made even if it changes nothing, and can be undone or rewound.
+- Any other key that N changed is a conflict. Then `undo` commits nothing, exits with 1, and names
+  those keys on standard error, never their values. With `--keep-later` it names them, leaves them
+  alone and undoes the rest.
+- The oldest retained commit has nothing before it, so `show` and `undo` refuse it, and `history KEY`
+  never lists it.
+- Looking and previewing need no more permission or room than `get` does.
+
 ## Limits
 
 - **A commit made after the clock jumps ahead by more than `--keep` can expire history,** all but the
@@ -61,12 +85,21 @@ after the target, it takes the earliest image since that interval began, and rep
 up to the target. It then notes the target in `control`, overwrites the pages, and cuts the logs. If
 it's killed after that note, the next command finishes it before reading anything.
 
+Looking at an earlier commit rebuilds the same pages, and keeps them in memory. Comparing two commits
+reads both trees' branches, and decodes only the leaves that differ. `history KEY` goes back to the
+oldest commit in memory, and replays all the retained redo once.
+
 The engine is src/store.stet and its parts: `create`, `Store` for reading, and `Writer` for `commit`,
 `checkpoint` and `rewind`. src/main.stet drives it.
 
 On a million records (68 MB of pages), `get` took 1 ms, `set` 4 ms, a rollout that changed them all
 1 s and 450 MB of memory, and rewinding that under half a second. A commit or a rewind holds the pages
 that it changes in memory, and `list` holds its output.
+
+There, `list` took 200 ms. With few changes since the commit, a past `get` took 2 ms, `show` and `diff`
+about 5 ms, and `undo` 12 ms. A change that's only near the end of a value longer than a page can add
+up to 20 ms. `show` of a rollout that changed them all took 0.6 s and 460 MB, and `history KEY` over
+10,000 small commits under half a second.
 
 ## What's proved
 
@@ -129,6 +162,23 @@ The numbers are those of the rules in NOTES.md. Each proof is about one call, an
   times go back only at a log's first entry. That a commit keeps a log's times in that order is proved.
   The rest of the order is only tested. Rule 4 has what's proved of a refusal's files.
 
+**11. What's shown of an earlier commit is what a rewind would leave.**
+- Looking back picks a commit, and refuses a target as out of reach or muddled, by the same rules as a
+  rewind in 4, 8 and 9. The pages that it lays over the file are exact in the sense of rule 1.
+- Reading records from those pages, comparing two commits and finding a key's history are only tested.
+
+**12. An undo spares later work.**
+- Given what a commit changed and what has changed since, an undo's plan puts back just the keys that
+  hold what the commit gave them. Its conflicts are just those that hold neither that nor their earlier
+  value, and it's refused for them only without `--keep-later`. Finding those changes is only tested.
+- An undo takes the writer's lock once, and makes its plan after that. It makes at most one commit,
+  of just that plan. That the lock keeps other commands out until then is only tested.
+
+**13. Looking, previewing and being refused touch nothing.**
+- Once the store is open, looking back, comparing, finding a key's history and planning an undo only
+  read. An undo's preview never commits, and a real one writes nothing until its plan has been
+  accepted, except to finish a killed rewind. That opening the store changes no file is only tested.
+
 ## What's only tested or checked
 
 - **Tested:** that the parts add up to exactly the chosen commit's records, and every count in a
@@ -137,6 +187,9 @@ The numbers are those of the rules in NOTES.md. Each proof is about one call, an
 - **Tested:** that the proved order of writes is enough to survive kills, power cuts, torn writes and
   failing disks during commits, rewinds and recovery, singly and in long runs with a clock that jumps.
   test/killed.sh kills the real program as it rewinds a million records.
+- **Tested:** what `get`, `list`, `diff`, `show`, `history KEY` and `undo` find, against a plain map of
+  each commit in random histories, and undos that race other commands or meet faults. test/undo.sh
+  runs them on a million records, and slow/history.sh, which the gate leaves out, on 10,000 commits.
 - **Tested:** rule 10, that the key which `apply` names is a wrong one, and that no value is shown, on
   random rollouts with awkward keys.
 - **Tested:** damaged files, commands that run at once and take turns, the files' permissions, and
