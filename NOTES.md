@@ -1,5 +1,14 @@
 # Notes
 
+## Open questions
+- **Should `undo N --only PREFIX` overwrite later work under its prefix?** The owner asked that
+  `list PREFIX` then print what it did before commit N. If a later commit has changed a key under the
+  prefix, that can take overwriting it, which rule 12 forbids. Here the rule wins, as in a plain undo.
+  A key that N changed too is a conflict. **A key that only later commits added, changed or deleted
+  stays as it is today, and isn't named,** so the undo succeeds while `list PREFIX` differs from then.
+  One alternative is to count those keys as conflicts too. Another is to restore the whole prefix,
+  which would loosen rule 12.
+
 ## Rules that must always hold
 1. After a rewind, I have exactly the records that I had at the commit I chose.
 2. If a rewind is killed, it finishes before anything is read. I never see half of one.
@@ -18,6 +27,8 @@
 12. An undo alters only keys that still hold what its commit gave them, whatever other commands run at
     the same time.
 13. Looking, previewing and being refused leave my files as untouched as a rewind's preview does.
+14. An undo with `--only` never alters a key outside its prefix.
+15. The preview of an undo with `--only` shows exactly what it would change.
 
 ## Other rules
 - Commit 0 is the empty store. A discarded commit's number is never used again, and is refused as a target.
@@ -56,3 +67,5 @@
 - An undo's preview shows the change from today's records to what the undo would leave.
 - An undo waits its turn as a writer before it looks at its commit, so without permission to write it
   exits with 3, even where it would be refused. Like any commit, it can expire old history.
+- An undo's prefix can't be empty, has to be UTF-8, and can only be given once. Otherwise it exits with
+  2 before it opens the store.
