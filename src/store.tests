@@ -855,8 +855,8 @@ test "a key's history has just the commits whose plain copies differ at that key
   }
 }
 
-test "an undo puts back just the keys that hold what its commit gave them" (seed: u32) {
-  var rng = random.new(seed)
+// Makes a few undos in a random history, and compares each with what the plain copies call for.
+fn check_undos(edit rng: random.Rng, prefix: Str) {
   past = random_history(edit rng)
   var today = copy past[past.size - 1].model
   for _ in 0..min(past.size - 1, 3) {
@@ -864,6 +864,7 @@ test "an undo puts back just the keys that hold what its commit gave them" (seed
     (before, given) = (past[index - 1].model, past[index].model)
     var conflicts = List<Text>(), expected = copy today
     for key in List.filled_by(key_count, key_for).sorted() {
+      if not key.starts_with(prefix) { continue }
       if before.get(key) == given.get(key) or today.get(key) == before.get(key) { continue }
       if today.get(key) != given.get(key) {
         conflicts.push(key)
@@ -877,12 +878,15 @@ test "an undo puts back just the keys that hold what its commit gave them" (seed
     number = past[index].number
     if not conflicts.is_empty() {
       files = copy Fs.files
-      expect Writer.open_to_undo("db", number, false) fails Conflicts(refusal)
+      expect Writer.open_to_undo("db", number, false, prefix) fails Conflicts(refusal)
         and refusal.keys == conflicts
       expect Fs.files == files
     }
 
-    (opened, planned) = Writer.open_to_undo("db", number, keeps_later: not conflicts.is_empty())
+    keeps_later = not conflicts.is_empty()
+    previewed = Store.open("db").plan_undo(number, keeps_later, prefix)
+    (opened, planned) = Writer.open_to_undo("db", number, keeps_later, prefix)
+    expect previewed == planned
     expect planned == Undo { reverts: differences_of(today, expected), conflicts }
 
     // At minute 0, nothing is old enough to expire.
@@ -891,6 +895,17 @@ test "an undo puts back just the keys that hold what its commit gave them" (seed
     expect writer.store.list() == records_of(expected)
     today = expected
   }
+}
+
+test "an undo puts back just the keys that hold what its commit gave them" (seed: u32) {
+  var rng = random.new(seed)
+  check_undos(edit rng, "")
+}
+
+test "an undo of one group neither alters nor names a key outside it" (seed: u32) {
+  var rng = random.new(seed)
+  prefix = key_for(rng.below(key_count)).first_bytes([1, 2, 3, 9000][rng.below(4)])
+  check_undos(edit rng, prefix)
 }
 
 test "a killed rewind is finished before the past is read, or an undo is planned" {

@@ -4,14 +4,17 @@ part of store
 // The keys that an undo was refused for, in order.
 pub data Conflicts { keys: List<Text> }
 
-// Unless it's told to keep the later values, it refuses any conflict.
-pub fn Store.plan_undo(self, number: Int, keeps_later: Bool) -> Undo {
+// Undoes the commit's changes to the keys that start with the prefix. Unless it's told to keep the
+// later values, it refuses any conflict among them.
+pub fn Store.plan_undo(self, number: Int, keeps_later: Bool, prefix: Str = "") -> Undo {
   claim never uses files except [files.read]
   claim if succeeds { keeps_later or result.conflicts.is_empty() }
   claim if fails Conflicts(refusal) { not keeps_later and not refusal.keys.is_empty() }
 
   (earlier, made) = @look_around(number)
-  planned = undo.plan(earlier.differences_to(made), undo.as_changes(made.differences_to(@today())))
+  var group = earlier.differences_to(made)
+  group.retain(change => change.key.starts_with(prefix))
+  planned = undo.plan(group, undo.as_changes(made.differences_to(@today())))
   if not keeps_later and not planned.conflicts.is_empty() {
     fail Conflicts { keys: planned.conflicts }
   }
@@ -21,16 +24,21 @@ pub fn Store.plan_undo(self, number: Int, keeps_later: Bool) -> Undo {
 
 // Plans under the Writer's own lock, so that no other command can get in before the commit. A
 // Writer clears up after a crash as it opens, so any refusal has to come before that.
-pub fn Writer.open_to_undo(folder: Path, number: Int, keeps_later: Bool) -> (Writer, Undo) {
+pub fn Writer.open_to_undo(
+  folder: Path,
+  number: Int,
+  keeps_later: Bool,
+  prefix: Str = "",
+) -> (Writer, Undo) {
   // It takes one turn, as a writer, and the plan comes from that turn.
   claim wait_for_turn.calls.size <= 1
   claim before wait_for_turn(_, access) { access is :writing }
-  claim before Store.plan_undo(planner, _, _) {
+  claim before Store.plan_undo(planner, _, _, _) {
     wait_for_turn returned _ and not planner.owes_rewind()
   }
 
   claim if succeeds {
-    last Store.plan_undo(_, number, keeps_later) returned planned and planned == result.1
+    last Store.plan_undo(_, number, keeps_later, prefix) returned planned and planned == result.1
   }
 
   // Once the store is open, nothing is written until the plan is made, but to finish a rewind.
@@ -43,6 +51,6 @@ pub fn Writer.open_to_undo(folder: Path, number: Int, keeps_later: Bool) -> (Wri
     store = take writer.store
   }
 
-  planned = store.plan_undo(number, keeps_later)
+  planned = store.plan_undo(number, keeps_later, prefix)
   (Writer.recover(store), planned)
 }
