@@ -31,13 +31,24 @@ pub data Committing {
 
 pub Committing is cli.Cli { note as "-m --note TEXT" }
 
+type Prefix = Text where not it.is_empty(), "can't be empty"
+
+// A plain option would take the last of several values, and `reject_repeats` covers every option.
+type AtMostOnePrefix = List<Prefix> where it.size <= 1, "can only be given once"
+
 pub data Undoing {
-  note: Text?,       // a note to keep with the commit, in place of "undo COMMIT"
-  keep_later: Bool,  // leave alone the keys that have changed again, and undo the rest
-  preview: Bool,     // show what would change, and change nothing
+  only: AtMostOnePrefix,  // undo just the keys that start with this
+  note: Text?,            // a note to keep with the commit, in place of "undo COMMIT"
+  keep_later: Bool,       // leave alone the keys that have changed again, and undo the rest
+  preview: Bool,          // show what would change, and change nothing
 }
 
-pub Undoing is cli.Cli { note as "-m --note TEXT" }
+pub Undoing is cli.Cli { only as "--only PREFIX", note as "-m --note TEXT" }
+
+pub fn Undoing.note_for(self, number: Int) -> Text {
+  if @note is some(given) { return given }
+  if @only is [prefix] { "undo {number} only {prefix}" } else { "undo {number}" }
+}
 
 type Age = Duration where it >= 0s, "can't be negative"
 

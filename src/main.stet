@@ -126,12 +126,13 @@ fn undo_commit(folder: Path, number: Int, options: Undoing) -> Text {
     any Writer.open_to_undo returned opened { changes == undo.as_changes(opened.1.reverts) }
   }
 
-  note = as_typed(options.note else "undo {number}")
+  prefix = as_typed(options.only.first() else "")
+  note = as_typed(options.note_for(number))
   (output, planned) = if options.preview {
-    previewed = Store.open(folder).plan_undo(number, options.keep_later)
+    previewed = Store.open(folder).plan_undo(number, options.keep_later, prefix)
     (report.differences(previewed.reverts), previewed)
   } else {
-    (writer, checked) = Writer.open_to_undo(folder, number, options.keep_later)
+    (writer, checked) = Writer.open_to_undo(folder, number, options.keep_later, prefix)
     (commit_and_close(writer, undo.as_changes(checked.reverts), note), checked)
   }
 
@@ -158,8 +159,19 @@ fn complain(exit_code: u8, message: Str) -> u8 {
   io.report(exit_code, "settingsdb: {system.unquoted_line(message)}")
 }
 
+fn help_or_complain(e: cli.Error) -> u8 {
+  if e.reason is not :help { return cli.report(e) }
+
+  // cli says this of any list, but ours only holds one prefix.
+  for line in e.help { Console.print("{line}".trim_suffix(" (can be repeated)")) }
+  0
+}
+
 fn main() -> u8 {
-  given = cli.read<Arguments>("settingsdb") catch e { return cli.report(e) }
+  given = cli.read<Arguments>("settingsdb", prints_help: false) catch e {
+    return help_or_complain(e)
+  }
+
   output = run(given.folder.path(), given.command) catch failure {
     return match failure {
       NoSuchKey(_) => complain(exit_refused, "there's no such key")
