@@ -1,5 +1,6 @@
 #!/bin/sh
-# Finds and undoes a small rollout among a million records, and then one that changed them all.
+# Finds and undoes a small rollout among a million records, and then one that changed them all, first
+# for one group and then for the rest.
 set -eu
 
 rollout() {
@@ -35,6 +36,13 @@ expect_same "$("$PROGRAM" db show 5 | grep -c '"to": "worse ')" 1000000
 code=0
 "$PROGRAM" db undo 1 2> conflicts || code=$?
 expect_same "$code $(grep -c '^"' conflicts)" "1 1000000"
+
+"$PROGRAM" db undo 5 --only app1 --preview > previewed
+expect_same "$(grep -c '^  "app1' previewed) $(grep -c '"from"' previewed)" "555550 555550"
+expect_same "$("$PROGRAM" db undo 5 --only app1)" "commit 6"
+"$PROGRAM" db show 6 | cmp - previewed
+"$PROGRAM" db list app1 --commit 4 > group.json
+"$PROGRAM" db list app1 | cmp - group.json
 
 "$PROGRAM" db undo 5
 "$PROGRAM" db undo 3
