@@ -126,6 +126,23 @@ fn undo_commit(folder: Path, number: Int, options: Undoing) -> Text {
     any Writer.open_to_undo returned opened { changes == undo.as_changes(opened.1.reverts) }
   }
 
+  // It commits no key outside the prefix that was typed.
+  claim before Writer.commit(_, changes, _, _) {
+    every key, _ in changes {
+      options.only.all(only => key.bytes.starts_with(system.raw_name_bytes(only)))
+    }
+  }
+
+  // A preview and a real undo ask for the same plan, and the preview prints that plan's changes.
+  spec typed = system.raw_name_bytes(options.only.first() else "")
+  claim before Store.plan_undo(_, undone, keeps_later, prefix) {
+    undone == number and keeps_later == options.keep_later and prefix.bytes == typed
+  }
+
+  claim if succeeds and options.preview {
+    last Store.plan_undo returned planned and result == report.differences(planned.reverts)
+  }
+
   prefix = as_typed(options.only.first() else "")
   note = as_typed(options.note_for(number))
   (output, planned) = if options.preview {

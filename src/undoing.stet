@@ -11,6 +11,25 @@ pub fn Store.plan_undo(self, number: Int, keeps_later: Bool, prefix: Str = "") -
   claim if succeeds { keeps_later or result.conflicts.is_empty() }
   claim if fails Conflicts(refusal) { not keeps_later and not refusal.keys.is_empty() }
 
+  // It plans for all of the commit's changes under the prefix.
+  claim before undo.plan(group, _) {
+    last Store.look_around(_, number) returned around
+      and any Past.differences_to(from, to) returned changes {
+        identical((from, to), around)
+          and group == changes.filter(change => change.key.starts_with(prefix))
+      }
+  }
+
+  claim if succeeds { last undo.plan returned planned and planned == result }
+
+  // A key outside the prefix is never altered or named, and never stops the undo.
+  claim if succeeds {
+    result.reverts.all(revert => revert.key.starts_with(prefix))
+      and result.conflicts.all(key => key.starts_with(prefix))
+  }
+
+  claim if fails Conflicts(refusal) { refusal.keys.all(key => key.starts_with(prefix)) }
+
   (earlier, made) = @look_around(number)
   var group = earlier.differences_to(made)
   group.retain(change => change.key.starts_with(prefix))
@@ -39,6 +58,10 @@ pub fn Writer.open_to_undo(
 
   claim if succeeds {
     last Store.plan_undo(_, number, keeps_later, prefix) returned planned and planned == result.1
+  }
+
+  claim if succeeds {
+    result.1.reverts.all(revert => revert.key.starts_with(prefix))
   }
 
   // Once the store is open, nothing is written until the plan is made, but to finish a rewind.
