@@ -57,6 +57,21 @@ Build it with `stet build`, which writes tmp/main, and put that on your PATH as 
   never lists it.
 - Looking and previewing need no more permission or room than `get` does.
 
+## Undoing one group of a rollout
+
+    settingsdb office undo 2 --only net/ --preview
+    settingsdb office undo 2 --only net/        # the rollout's sec/ settings stay
+    settingsdb office undo 2                    # later, the rest of it, or give another --only
+
+- `--only PREFIX` undoes just what N did to the keys that start with PREFIX, in one commit that's noted
+  `undo N only PREFIX` unless you give `-m`. The prefix matches as for `list`, so `net` also covers
+  `network/name`. Write `--only=-x` for one that starts with a dash.
+- Other keys keep today's values, never stop the undo and are never named. Under the prefix, conflicts,
+  `--keep-later` and `--preview` work as above.
+- `list PREFIX` then prints what it did before N, **except for later work, which an undo never
+  overwrites.** A key that N didn't change keeps today's value and isn't named, even under the prefix.
+  To see what still differs, give `diff` the commit before N.
+
 ## Limits
 
 - **A commit made after the clock jumps ahead by more than `--keep` can expire history,** all but the
@@ -97,9 +112,9 @@ On a million records (68 MB of pages), `get` took 1 ms, `set` 4 ms, a rollout th
 that it changes in memory, and `list` holds its output.
 
 There, `list` took 200 ms. With few changes since the commit, a past `get` took 2 ms, `show` and `diff`
-about 5 ms, and `undo` 12 ms. A change that's only near the end of a value longer than a page can add
-up to 20 ms. `show` of a rollout that changed them all took 0.6 s and 460 MB, and `history KEY` over
-10,000 small commits under half a second.
+about 5 ms, and `undo` 12 ms, with or without `--only`. A change that's only near the end of a value
+longer than a page can add up to 20 ms. `show` of a rollout that changed them all took 0.6 s and
+460 MB, and `history KEY` over 10,000 small commits under half a second.
 
 ## What's proved
 
@@ -179,6 +194,16 @@ The numbers are those of the rules in NOTES.md. Each proof is about one call, an
   read. An undo's preview never commits, and a real one writes nothing until its plan has been
   accepted, except to finish a killed rewind. That opening the store changes no file is only tested.
 
+**14. An undo with `--only` stays under its prefix.**
+- Every key in the transaction that it commits starts with the prefix that was typed, and so does every
+  conflict. Of the changes that were found for the commit, it plans for all of those under the prefix.
+- That a transaction alters only its own keys in the B+ tree is only tested.
+
+**15. Its preview shows what it would change.**
+- A preview and a real undo ask for a plan with the same commit, prefix and `--keep-later`. The preview
+  prints that plan's changes, and the real undo commits them. That a store gives both the same plan,
+  and how the changes are laid out as JSON, are only tested.
+
 ## What's only tested or checked
 
 - **Tested:** that the parts add up to exactly the chosen commit's records, and every count in a
@@ -190,6 +215,7 @@ The numbers are those of the rules in NOTES.md. Each proof is about one call, an
 - **Tested:** what `get`, `list`, `diff`, `show`, `history KEY` and `undo` find, against a plain map of
   each commit in random histories, and undos that race other commands or meet faults. test/undo.sh
   runs them on a million records, and slow/history.sh, which the gate leaves out, on 10,000 commits.
+- **Tested:** `undo --only`, against those plain maps, in races and on a million records.
 - **Tested:** rule 10, that the key which `apply` names is a wrong one, and that no value is shown, on
   random rollouts with awkward keys.
 - **Tested:** damaged files, commands that run at once and take turns, the files' permissions, and
