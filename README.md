@@ -118,7 +118,15 @@ longer than a page can add up to 20 ms. `show` of a rollout that changed them al
 
 ## What's proved
 
-The numbers are those of the rules in NOTES.md. Each proof is about one call, and none models a crash.
+Each heading is a rule in NOTES.md, and the lines under it say which part is proved. They share these gaps:
+
+- Each proof is about one call, and none models a crash.
+- They suppose that the store's files belong together, and that nothing else moves or replaces them.
+  **The program doesn't check that,** so copy, move or restore only a whole store, while it's idle.
+- What's proved of the stored data stops at pages. The B+ tree that keeps records in them is only tested.
+- Reading the options and rollouts, and laying out what's printed, are only tested.
+
+A checkpoint, below, is the step that writes logged commits to the page file.
 
 **1. A rewind is exact.**
 - A commit's log entry truly records each page that it changed: an image is the page that it replaced,
@@ -127,27 +135,27 @@ The numbers are those of the rules in NOTES.md. Each proof is about one call, an
   commit, give exactly the target's pages. It leaves out no interval, and writes every one of those
   pages to its own block before it syncs.
 - A writer whose commit failed as it was being logged refuses to rewind, commit or checkpoint.
-- The proofs stop at pages, and take the two halves separately. These are only tested: the B+ tree that
-  keeps records in pages, that a log's index reads back as it was written, and that the page file
-  holds the latest commit's pages from one command to the next.
+- That a log's entries read back as they were written, and that the page file holds the latest
+  commit's pages from one command to the next, are only tested.
 
 **2. A killed rewind is finished first.**
 - A rewind saves its target before it overwrites pages, syncs before it records that it's done, and
   cuts the logs last. A store is never opened with a rewind still marked as unfinished.
-- Finishing one goes to the saved target, is exact in the same sense, and reads no page of the file.
+- Given its target, finishing a rewind is exact in the sense of rule 1, and relies on no page of the
+  file. That the next command finishes it with the target that was saved is only tested.
 
 **3. Unchanged pages aren't written.**
 - A rewind restores only pages that the logs list as changed after its target. That a commit lists
-  only pages that really differ is tested. A checkpoint that's outstanding is written first.
+  only pages that really differ is only tested. If a checkpoint was left unfinished, the rewind writes
+  those pages too, first.
 
 **4. A target that's out of reach is refused, and untouched.**
 - Of the commits in the retained logs, a rewind or a preview picks the last with the number asked for,
   or the last at or before the time. It says that the target is out of reach only if there's none.
 - Once the store is open, a preview only reads, and a rewind writes nothing until it has found its
   target and rebuilt every page.
-- Reading the commits from the logs, turning the options into a target, refusing a future time, and
-  that opening the store for a refusal changes no file are only tested. So is that a sound store is
-  never reported as damaged.
+- These are only tested: reading the commits from the logs, refusing a future time, that opening the
+  store for a preview or a refusal changes no file, and that a sound store is never reported as damaged.
 
 **5. One image per interval.**
 - Given the interval's earlier entries, a commit saves a page's image just when the page existed and
@@ -156,16 +164,20 @@ The numbers are those of the rules in NOTES.md. Each proof is about one call, an
 **6. Commits last.**
 - A commit succeeds only after its log has been added to and synced, and reads get just the changed
   pages that it logged.
-- Recovery syncs the log before it takes in any commit after the checkpoint, and rebuilds their pages
-  exactly, in the sense of rule 1. A writer copies that log afresh before it checkpoints them.
-- A checkpoint trusts only as many pages as the last one had, and syncs before it's recorded.
+- After a crash, a commit that's only in the log is accepted only once that log is synced. The pages
+  that are rebuilt for it are exact, in the sense of rule 1, and the log is saved afresh before they're
+  written.
+- A checkpoint doesn't rely on pages that a failed one added to the file, and syncs before it's recorded.
 - A checkpoint saves its commit's number before it overwrites pages, and a store with that note never
   opens at an earlier commit.
-- Telling a whole entry from a torn one is only tested.
+- Telling a whole entry from a torn one, and that reads after a crash always get the rebuilt pages, are
+  only tested.
 
 **7. The reach is kept.**
 - If a commit expires any history, the oldest commit left in `control` is at least `--keep` old, by
   the times that the clock gave. That this holds in true time across a reset is only tested.
+  An undo is a commit too, so after one group of a rollout older than that is undone, the rest of it
+  may be out of reach.
 - A rewind never changes the oldest. Clearing up removes only logs that `control` doesn't list, and
   cuts the newest only where `control` says that the checkpoint ends.
 
@@ -180,7 +192,8 @@ The numbers are those of the rules in NOTES.md. Each proof is about one call, an
 **11. What's shown of an earlier commit is what a rewind would leave.**
 - Looking back picks a commit, and refuses a target as out of reach or muddled, by the same rules as a
   rewind in 4, 8 and 9. The pages that it lays over the file are exact in the sense of rule 1.
-- Reading records from those pages, comparing two commits and finding a key's history are only tested.
+- Comparing two commits, that `show` and `undo` compare N with the commit just before it, and finding a
+  key's history are only tested.
 
 **12. An undo spares later work.**
 - Given what a commit changed and what has changed since, an undo's plan puts back just the keys that
@@ -197,12 +210,12 @@ The numbers are those of the rules in NOTES.md. Each proof is about one call, an
 **14. An undo with `--only` stays under its prefix.**
 - Every key in the transaction that it commits starts with the prefix that was typed, and so does every
   conflict. Of the changes that were found for the commit, it plans for all of those under the prefix.
-- That a transaction alters only its own keys in the B+ tree is only tested.
 
 **15. Its preview shows what it would change.**
 - A preview and a real undo ask for a plan with the same commit, prefix and `--keep-later`. The preview
-  prints that plan's changes, and the real undo commits them. That a store gives both the same plan,
-  and how the changes are laid out as JSON, are only tested.
+  prints that plan's changes, and any commit that the real undo makes has just those changes.
+- That a store gives both the same plan, and that an undo which succeeds has made its commit, are only
+  tested.
 
 ## What's only tested or checked
 
