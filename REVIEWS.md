@@ -82,3 +82,79 @@ right-to-left mark.
   limit on file sizes, a 200 MB value, extreme numbers, times and policies, and malformed rollouts.
 - The two clock limits that the owner has accepted act as README.md says, in a scratch build that
   shifted commits' dates. Power cuts and failed syncs weren't tried.
+
+## 2027-01-08, second review, at f147e06
+
+The code is the same as in the review above, so its bugs still stand. These are numbered on from them.
+
+### Bugs, worst first
+
+**5. An undo that fails commits nothing, but destroys the values that it was to put back.** The times
+stand for the defaults, with a rollout on Friday that's undone on Monday. The limit stands for a full disk.
+
+    settingsdb office init --keep 2s --interval 1s
+    settingsdb office set proxy good; settingsdb office set proxy bad
+    sleep 3
+    settingsdb office undo 2 --preview          # "bad" to "good"
+    (ulimit -f 1; settingsdb office undo 2)     # exits with 3
+    settingsdb office undo 2
+
+- Right: `commit 3`, with `proxy` back to `good`. No commit was made in between, README.md says "Only
+  commits expire anything", and a commit is never half made (rule 6).
+- Seen: it exits with 1, "that's the oldest retained commit". `history` lists only commit 2, `proxy` is
+  `bad`, `rewind --to 1` is refused, and `good` is in none of the files. An injected ENOSPC does the same,
+  and so did Ctrl-C in the last 15 ms or so before the commit, in an undo of 100,000 keys. Unlike bug 2,
+  it takes no `--only` and no successful commit.
+
+**6. A clock that's ahead by less than `--keep` expires history too.** With the defaults, `init` at 05:30,
+`set proxy good` at 06:30, `set proxy bad` at 08:30 and `set theme dark` at 09:30. At 11:30, run
+`set theme light` with the clock 23 hours ahead. Put the clock right, and run `rewind --to 1`.
+
+- Right: it rewinds to commit 1, which is five hours old. Rule 7 promises 24 hours "unless the clock jumps
+  ahead by more", and that's the only jump that the owner accepted or README.md's limits warn of.
+- Seen: it exits with 1, as does `undo 2`. Commits 0 to 2 are gone for good, with no warning. A clock that
+  was 12 hours ahead, as when AM and PM are mixed up, likewise lost commits that were 16 and 20 hours old.
+  (The program was the committed one, with its clock shifted from outside.)
+
+**7. A store can't be named with a path that ends in `/.`.** Run `settingsdb office/. list`.
+
+- Right: the records, as for `office`, `office/`, `office/./` or `.`.
+- Seen: exit 3, which means a failing disk or a damaged store, and "(an invalid path, such as one with a
+  name that's empty, . or .., or contains a slash)". `settingsdb new/. init` makes the folder and then fails.
+
+**8. A new reader can overtake a waiting writer.** With `p` set to `old`, suspend a large `apply` once it
+has the lock. Start `get p`, `set p new` and `get p`, 0.3 s apart, and then resume the `apply`.
+
+- Right: the second `get` prints `new`. NOTES.md says "New readers wait behind a waiting writer."
+- Seen: `old`, in 5 of 5 runs. The writer does get its turn afterwards.
+
+**9. An undo names the wrong conflict if the key has a character from U+10FE80 to U+10FEFF.** Apply
+`{"a\udbff\ude80": "1"}`, then the same with `"2"`, and run `undo 1`.
+
+- Right: `"a\udbff\ude80"`, since each conflict is named as a JSON string.
+- Seen: `"a\u10fe80"`, which reads back as another key, with U+10FE and `80`. These 128 are for private
+  use, and every other character came out right.
+
+### Gaps for the owner to decide
+
+- **Deleting many keys that sort just after a long value is slow, and holds up every reader.** With a
+  200 MB `desktop/wallpaper`, undoing a rollout that added 8,000 `net/` keys of 100 bytes took 33 s. With
+  the value at `ui/wallpaper` it took 0.03 s. At 10 MB it took 0.75 s.
+- **A repeated target isn't refused.** `rewind --to 1 --to 2` takes the last, though a rewind can't be
+  undone, and `--to` with `--ago`, or a second `--only`, exits with 2.
+- **`get` exits with 1 both for a missing key and for a missing store,** so a script that falls back on a
+  default can't tell an unset key from a wrong path.
+
+### What else was tried, with no fault found
+
+- 15,851 runs with a fault injected at one system call after another: EIO (failed syncs included), a disk
+  that stays full, EINTR and kills. They covered `apply`, `rewind`, `undo` and five reading commands, in and
+  at the end of an interval, at expiry, and after a killed commit or rewind. The records were always those
+  from before or after, no acknowledged commit was lost, and every retained commit still read right. Bug 5
+  came from these. Power cuts weren't tried, nor a failed sync that really loses its data.
+- Up to 32 writers, or 16 readers and 2 writers, in a loop. No command took as long as a second.
+- A 2.2 GB value overwritten and rewound, 20,000 keys of 5 KB, a million conflicts, 6,000 intervals, 6,000
+  commits in one interval, and every Unicode character through `apply` and `list`.
+- Odd folder names, arguments that look like options or commands, closed and full standard streams, a
+  rollout from a pipe or with a byte-order mark, and root's commits to another's store under `umask 077`.
+  A store's file that's a link out of its folder is refused with 3.
