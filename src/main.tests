@@ -865,3 +865,27 @@ test "an undo of one group and another command at once act as if one ran after t
     )
   })
 }
+
+// Commit 2 spoils what commit 1 set, and then both grow older than the store keeps.
+fn with_stale_rollout(scene: fn()) {
+  with_store("--keep 2s --interval 1s", () => {
+    _ = output_of("db apply -", `{"net/a": "good", "sec/a": "good"}`)
+    _ = output_of("db apply -", `{"net/a": "bad", "sec/a": "bad"}`)
+    wait(3s)
+    scene()
+  })
+}
+
+test "a commit that finds the disk full expires nothing" with scenarios {
+  with_stale_rollout(() => {
+    listed = output_of("db history")
+
+    // This is room for the control file, but not for a page's image.
+    main_host().edit_disk(disk => { disk.free_bytes = 1000 })
+    expect run_command(each("db undo 2", "db set net/a worse")).exit_code == 3
+    main_host().edit_disk(disk => { disk.free_bytes = 1_000_000 })
+
+    expect output_of("db history") == listed
+    expect output_of("db undo 2") == "commit 3\n" and output_of("db get net/a") == "good\n"
+  })
+}
