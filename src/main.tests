@@ -190,12 +190,12 @@ test "whatever fails, a commit is whole or isn't made" with scenarios {
   })
 }
 
-test "whatever fails as an interval starts and others expire, a commit is whole or isn't made"
+test "whatever fails as an interval starts, the commit is whole and history expires, or neither"
     with scenarios {
   with_store("--keep 1h", () => {
     _ = output_of("db apply -", batch(0, 6, "a"))
     wait(2h)
-    check_all_or_nothing("db apply -", input: batch(4, 10, "b"), reads: ["db list"])
+    check_all_or_nothing("db apply -", input: batch(4, 10, "b"), reads: ["db list", "db diff 0 0"])
   })
 }
 

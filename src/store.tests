@@ -538,6 +538,7 @@ test "after fault upon fault, every retained commit can still be had exactly" (s
   for _ in 0..20 {
     now += [-7, 0, 1, 2, 9, 9][rng.below(6)]
     reachable = Store.open("db").commits().size
+    oldest = Store.open("db").oldest().number
     changes = random_changes(edit rng)
     is_commit = rng.below(4) > 0
     var wanted = copy past
@@ -564,8 +565,10 @@ test "after fault upon fault, every retained commit can still be had exactly" (s
 
     disarm_faults()
     if loses_power or rng.below(4) == 0 { Disk.restart(rng.below(1000)) }
-    if was_acknowledged or shows(wanted) { past = wanted }
+    was_made = was_acknowledged or shows(wanted)
+    if was_made { past = wanted }
     expect shows(past)
+    expect (is_commit and was_made) or Store.open("db").oldest().number == oldest
   }
 
   Disk.restart(rng.below(1000))

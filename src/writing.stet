@@ -67,6 +67,11 @@ pub fn Writer.commit(edit self, changes: Changes, now: Moment, note: Str = "") -
         or saved.bases[0].time <= now - saved.policy.keep)
   }
 
+  // Nothing expires until the commit is safe in a log.
+  claim before control.save(_, saved) {
+    saved.bases[0] == (old @store).oldest() or logs.append returned _
+  }
+
   var pages = @store.draft()
   tree.apply(edit pages, changes)
   commit = Commit { number: @store.next_number(), time: now, page_count: pages.page_count, note }
