@@ -38,8 +38,8 @@
 - A rewind to the latest commit has nothing to write. It succeeds, unless it's by a muddled time.
 - Times are the workstation's. If its clock is before the oldest commit, `reach` is negative. Putting
   it right within `--keep` of such a reset costs no history.
-- History expires a whole interval at a time, and only when a commit starts a new one, so a quiet store
-  reaches further back than `--keep`. Nothing limits the logs' size.
+- History expires a whole interval at a time, and only when a commit that starts a new one is made, so
+  a quiet store reaches further back than `--keep`. Nothing limits the logs' size.
 - Rule 2 comes before rules 4 and 13: even a preview or a refused command first finishes a killed rewind. Until
   someone who may write to the store does that, reads fail.
 - Commands wait for each other. Any number may read at once, or one may write. New readers wait

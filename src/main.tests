@@ -1,5 +1,6 @@
 // These tests run the real main on a simulated machine.
 import random
+import sim
 import tasks
 import server/scenarios {
   power_loss, write_file, CommandResult, check_all_or_nothing, check_concurrent, main_host,
@@ -887,5 +888,25 @@ test "a commit that finds the disk full expires nothing" with scenarios {
 
     expect output_of("db history") == listed
     expect output_of("db undo 2") == "commit 3\n" and output_of("db get net/a") == "good\n"
+  })
+}
+
+test "wherever a commit that starts an interval is killed, what's read next survives a power cut"
+    with scenarios {
+  with_stale_rollout(() => {
+    operation = each(1..=100)
+    (_, killed) = sim.pause_at_file_operation(
+      operation,
+      1m,
+      () => run_command("db set net/a worse"),
+      process => sim.kill(process),
+    )
+
+    if operation == 100 { expect killed is none }  // So no operation was left out.
+
+    listed = output_of("db history")
+    expect listed.lines().map(line => line.words().get(1) else "").join(" ") is "0 1 2" | "2 3"
+    power_loss()
+    expect output_of("db history") == listed
   })
 }

@@ -123,9 +123,10 @@ fn Store.newest_interval(self) -> History {
 // Takes in the commits after the checkpoint, whose pages may be missing or torn. They're only
 // rebuilt in memory, so reading still works on a full disk.
 fn Store.recover_tail(edit self) {
-  // A commit is only taken in once its log is synced, or a power cut could take back what we show.
+  // A commit is only taken in once its log, and the name of the control file that lists that log,
+  // are synced. Otherwise a power cut could take back what we show.
   claim if @latest != old @latest {
-    any io.sync(path) returned _ { path == @newest_log() }
+    io.sync(@newest_log()) returned _ and io.sync(@folder) returned _
   }
 
   // What it stages brings the pages from the checkpoint, or any later commit, to the tail's end.
@@ -144,6 +145,7 @@ fn Store.recover_tail(edit self) {
   if tail.is_empty() { return }
 
   io.sync(@newest_log())
+  io.sync(@folder)
   var interval = @newest_interval()
   checkpointed = interval.entries.size
   interval.entries.append(tail)

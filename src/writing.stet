@@ -49,6 +49,14 @@ pub fn Writer.commit(edit self, changes: Changes, now: Moment, note: Str = "") -
   claim if succeeds { logs.append returned _ }
   claim if fails and logs.append called { @is_in_doubt }
 
+  // If that log is a new one, the control file lists it as the newest.
+  claim if succeeds {
+    logs.create never called
+      or (last control.save(_, saved) returned _
+        and last logs.append(_, interval, _, _, _) returned _
+        and saved.newest_base() == interval.base)
+  }
+
   // Reads see just the pages that were logged, and only once they have been.
   claim if succeeds { PageFile.stage called and @store.latest == result }
   claim before PageFile.stage(_, staged) {
@@ -78,8 +86,10 @@ pub fn Writer.commit(edit self, changes: Changes, now: Moment, note: Str = "") -
   changed = pages.into_changed_pages()
 
   @begin_write()
-  if @store.control.policy.is_over(@interval, now) { @start_interval(now) }
+  starts_interval = @store.control.policy.is_over(@interval, now)
+  if starts_interval { @start_log() }
   @interval.entries.push(logs.append(@store.folder, @interval, commit, @store.pages, changed))
+  if starts_interval { @store.adopt_log(now) }
   @store.pages.stage(changed)
   @store.latest = commit
   @is_in_doubt = false
@@ -94,15 +104,21 @@ pub fn Writer.checkpoint(edit self) {
 }
 
 // The checkpoint comes first, so that recovery never needs any log but the newest.
-fn Writer.start_interval(edit self, now: Moment) {
+fn Writer.start_log(edit self) {
   if @store.is_ahead_of_checkpoint() { @store.write_checkpoint(@interval.end()) }
   logs.create(logs.path(@store.folder, @store.latest.number), pages_path(@store.folder))
-
-  bases = @store.control.bases + [@store.latest]
-  expired = @store.control.policy.expired_count(bases, now)
-  @store.save_control(Control { ..@store.control, bases: bases[expired..], log_size: 0 })
-  @store.tidy()
   @interval = History { base: @store.latest }
+}
+
+// A new log counts for nothing until the control file lists it. So this one save both makes the
+// commit that's in the log and expires history, and neither can happen without the other.
+fn Store.adopt_log(edit self, now: Moment) {
+  bases = @control.bases + [@latest]
+  expired = @control.policy.expired_count(bases, now)
+  @save_control(Control { ..@control, bases: bases[expired..], log_size: 0 })
+
+  // The commit stands even if this fails, and the next Writer tries again as it opens.
+  @remove_unlisted_logs() catch io.Error(_) {}
 }
 
 fn Writer.fail_if_in_doubt(self) {
@@ -151,15 +167,21 @@ fn Store.save_control(edit self, take next: Control) {
 fn Store.tidy(self) {
   require not @is_ahead_of_checkpoint()
 
-  // It cuts off nothing up to the checkpoint, and no retained interval loses its log.
+  // It cuts off nothing up to the checkpoint.
   claim before logs.cut(log, _) { log == @newest_log() }
   claim before io.File.resize(_, size) { size == @control.log_size }
+
+  logs.cut(@newest_log(), @control.log_size)
+  @remove_unlisted_logs()
+}
+
+fn Store.remove_unlisted_logs(self) {
+  // No retained interval loses its log.
   claim before io.remove(removed, _) {
     any log: CommitNumber {
       removed == logs.path(@folder, log) and @control.bases.all(base => base.number != log)
     }
   }
 
-  logs.cut(@newest_log(), @control.log_size)
   logs.remove_all_but(@folder, Set.of(@control.bases.map(base => base.number)))
 }
