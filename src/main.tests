@@ -910,3 +910,24 @@ test "wherever a commit that starts an interval is killed, what's read next surv
     expect output_of("db history") == listed
   })
 }
+
+test "every group of a rollout can be undone, however old it is" with scenarios {
+  with_stale_rollout(() => {
+    expect output_of("db undo 2 --only net/") == "commit 3\n"
+    expect output_of("db undo 2 --only sec/") == "commit 4\n"
+    expect output_of("db diff 1") == "\{}\n"
+  })
+}
+
+test "undos that start intervals leave it to the next set to expire history" with scenarios {
+  with_store("--keep 1ms --interval-commits 1", () => {
+    _ = output_of("db apply -", `{"net/a": "bad", "sec/a": "bad", "ui/a": "fine"}`)
+    expect output_of("db undo 1 --only net/") == "commit 2\n"
+    expect output_of("db undo 1 --only sec/") == "commit 3\n"
+    expect output_of("db diff 0") == object_of([`"ui/a": {"from": null, "to": "fine"}`])
+
+    expect output_of("db set ui/theme dark") == "commit 4\n"
+    ran = run_command("db get sec/a --commit 1")
+    expect ran.exit_code == 1 and ran.stdout == "" and ran.stderr.contains("retained")
+  })
+}
