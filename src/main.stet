@@ -4,6 +4,7 @@ import io
 import json
 import system
 import ./arguments { Arguments, Command, Committing, Looking, Rewinding, Undoing }
+import ./control
 import ./damage { Damaged }
 import ./history { Target }
 import ./node { Record }
@@ -23,6 +24,12 @@ data BadInput { message: Text }
 
 // Returns any lines to print, so that the store isn't locked while a slow reader takes them.
 fn run(folder: Path, command: Command) -> Text? {
+  // No other command ever changes which commit is the oldest.
+  claim before control.save(_, saved) {
+    command is :init(_) | :set(_, _, _) | :delete(_, _) | :apply(_, _)
+      or (last control.load returned loaded and saved.bases[0] == loaded.bases[0])
+  }
+
   match command {
     :init(policy) => {
       store.create(folder, policy, Clock.now())

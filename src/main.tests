@@ -931,3 +931,36 @@ test "undos that start intervals leave it to the next set to expire history" wit
     expect ran.exit_code == 1 and ran.stdout == "" and ran.stderr.contains("retained")
   })
 }
+
+table Step      | arguments: Str                    | may_expire: Bool {
+  set           | "set net/a worse"                 | true
+  delete        | "delete net/b"                    | true
+  apply         | "apply -"                         | true
+  undo          | "undo LATEST"                     | false
+  undo_a_group  | "undo LATEST --only net/ -m mine" | false
+  undo_the_rest | "undo 2 --keep-later"             | false
+  preview       | "undo LATEST --preview"           | false
+  rewind        | "rewind --to 1"                   | false
+  history       | "history net/a"                   | false
+}
+
+type Steps = List<Step> where it.size <= 8
+
+// The numbers of the oldest commit and the latest.
+fn retained_range() -> (Int, Int) {
+  numbers = output_of("db history").lines().filter_map(line => line.words().get(1)?.to_int())
+  (numbers[0], numbers[numbers.size - 1])
+}
+
+test "when all of the history is too old, a set, delete or apply expires it, and nothing else does" (
+  steps: Steps,
+) with scenarios {
+  with_stale_rollout(() => {
+    for step in steps {
+      (oldest, latest) = retained_range()
+      _ = run_command("db {step.arguments.replace("LATEST", "{latest}")}", input: "\{}")
+      expect retained_range().0 == if step.may_expire { latest } else { oldest }
+      wait(3s)
+    }
+  })
+}
