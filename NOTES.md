@@ -29,6 +29,7 @@
 13. Looking, previewing and being refused leave my files as untouched as a rewind's preview does.
 14. An undo with `--only` never alters a key outside its prefix.
 15. The preview of an undo with `--only` shows exactly what it would change.
+16. Only a `set`, `delete` or `apply` that was really made ever expires history.
 
 ## Other rules
 - Commit 0 is the empty store. A discarded commit's number is never used again, and is refused as a target.
@@ -38,8 +39,9 @@
 - A rewind to the latest commit has nothing to write. It succeeds, unless it's by a muddled time.
 - Times are the workstation's. If its clock is before the oldest commit, `reach` is negative. Putting
   it right within `--keep` of such a reset costs no history.
-- History expires a whole interval at a time, and only when a commit that starts a new one is made, so
-  a quiet store reaches further back than `--keep`. Nothing limits the logs' size.
+- History expires a whole interval at a time, and only when a `set`, `delete` or `apply` starts a new
+  one, so a quiet store reaches further back than `--keep`. If an undo starts one, what's too old stays
+  until the next. Nothing limits the logs' size.
 - Rule 2 comes before rules 4 and 13: even a preview or a refused command first finishes a killed rewind. Until
   someone who may write to the store does that, reads fail.
 - Commands wait for each other. Any number may read at once, or one may write. New readers wait
@@ -66,6 +68,6 @@
   anything that's unsafe to print written as a JSON escape.
 - An undo's preview shows the change from today's records to what the undo would leave.
 - An undo waits its turn as a writer before it looks at its commit, so without permission to write it
-  exits with 3, even where it would be refused. Like any commit, it can expire old history.
+  exits with 3, even where it would be refused.
 - An undo's prefix can't be empty, has to be UTF-8, and can only be given once. Otherwise it exits with
   2 before it opens the store.

@@ -176,8 +176,6 @@ A checkpoint, below, is the step that writes logged commits to the page file.
 **7. The reach is kept.**
 - If a commit expires any history, the oldest commit left in `control` is at least `--keep` old, by
   the times that the clock gave. That this holds in true time across a reset is only tested.
-  An undo is a commit too, so after one group of a rollout older than that is undone, the rest of it
-  may be out of reach.
 - A rewind never changes the oldest. Clearing up removes only logs that `control` doesn't list, and
   cuts the newest only where `control` says that the checkpoint ends.
 

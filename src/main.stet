@@ -69,11 +69,11 @@ fn read_changes(file: Path?) -> Changes {
 
 fn commit(folder: Path, changes: Changes, options: Committing) -> Text {
   note = as_typed(options.note)
-  commit_and_close(Writer.open(folder), changes, note)
+  commit_and_close(Writer.open(folder), changes, note, may_expire: true)
 }
 
-fn commit_and_close(take writer: Writer, changes: Changes, note: Str) -> Text {
-  made = writer.commit(changes, Clock.now(), note)
+fn commit_and_close(take writer: Writer, changes: Changes, note: Str, may_expire: Bool) -> Text {
+  made = writer.commit(changes, Clock.now(), note, may_expire)
   writer.checkpoint() catch io.Error(e) {
     io.print_error("settingsdb: the commit is safe in the log, but its pages aren't written: {e}")
   }
@@ -157,7 +157,8 @@ fn undo_commit(folder: Path, number: Int, options: Undoing) -> Text {
     (report.differences(previewed.reverts), previewed)
   } else {
     (writer, checked) = Writer.open_to_undo(folder, number, options.keep_later, prefix)
-    (commit_and_close(writer, undo.as_changes(checked.reverts), note), checked)
+    reverts = undo.as_changes(checked.reverts)
+    (commit_and_close(writer, reverts, note, may_expire: false), checked)
   }
 
   if not planned.conflicts.is_empty() {

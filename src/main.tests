@@ -958,8 +958,11 @@ test "when all of the history is too old, a set, delete or apply expires it, and
   with_stale_rollout(() => {
     for step in steps {
       (oldest, latest) = retained_range()
+
+      // A rewind can leave the newest interval empty, and then the next commit doesn't start one.
+      is_due = not files().any((name, contents) => name.ends_with(".log") and contents.is_empty())
       _ = run_command("db {step.arguments.replace("LATEST", "{latest}")}", input: "\{}")
-      expect retained_range().0 == if step.may_expire { latest } else { oldest }
+      expect retained_range().0 == if step.may_expire and is_due { latest } else { oldest }
       wait(3s)
     }
   })

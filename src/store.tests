@@ -892,9 +892,8 @@ fn check_undos(edit rng: random.Rng, prefix: Str) {
     expect previewed == planned
     expect planned == Undo { reverts: differences_of(today, expected), conflicts }
 
-    // At minute 0, nothing is old enough to expire.
     var writer = opened
-    _ = writer.commit(undo.as_changes(planned.reverts), minute(0))
+    _ = writer.commit(undo.as_changes(planned.reverts), minute(0), may_expire: false)
     expect writer.store.list() == records_of(expected)
     today = expected
   }

@@ -45,7 +45,13 @@ fn Writer.recover(take store: Store) -> Writer {
 }
 
 // Makes all the changes or none. If it fails, only opening the store again can tell which.
-pub fn Writer.commit(edit self, changes: Changes, now: Moment, note: Str = "") -> Commit {
+pub fn Writer.commit(
+  edit self,
+  changes: Changes,
+  now: Moment,
+  note: Str = "",
+  may_expire: Bool = true,
+) -> Commit {
   claim if succeeds { logs.append returned _ }
   claim if fails and logs.append called { @is_in_doubt }
 
@@ -75,9 +81,9 @@ pub fn Writer.commit(edit self, changes: Changes, now: Moment, note: Str = "") -
         or saved.bases[0].time <= now - saved.policy.keep)
   }
 
-  // Nothing expires until the commit is safe in a log.
+  // Nothing expires unless the caller allows it, or until the commit is safe in a log.
   claim before control.save(_, saved) {
-    saved.bases[0] == (old @store).oldest() or logs.append returned _
+    saved.bases[0] == (old @store).oldest() or (may_expire and logs.append returned _)
   }
 
   var pages = @store.draft()
@@ -89,7 +95,7 @@ pub fn Writer.commit(edit self, changes: Changes, now: Moment, note: Str = "") -
   starts_interval = @store.control.policy.is_over(@interval, now)
   if starts_interval { @start_log() }
   @interval.entries.push(logs.append(@store.folder, @interval, commit, @store.pages, changed))
-  if starts_interval { @store.adopt_log(now) }
+  if starts_interval { @store.adopt_log(now, may_expire) }
   @store.pages.stage(changed)
   @store.latest = commit
   @is_in_doubt = false
@@ -112,9 +118,9 @@ fn Writer.start_log(edit self) {
 
 // A new log counts for nothing until the control file lists it. So this one save both makes the
 // commit that's in the log and expires history, and neither can happen without the other.
-fn Store.adopt_log(edit self, now: Moment) {
+fn Store.adopt_log(edit self, now: Moment, may_expire: Bool) {
   bases = @control.bases + [@latest]
-  expired = @control.policy.expired_count(bases, now)
+  expired = if may_expire { @control.policy.expired_count(bases, now) } else { 0 }
   @save_control(Control { ..@control, bases: bases[expired..], log_size: 0 })
 
   // The commit stands even if this fails, and the next Writer tries again as it opens.
