@@ -967,3 +967,89 @@ test "when all of the history is too old, a set, delete or apply expires it, and
     }
   })
 }
+
+fn files_in(folder: Str) -> Map<Text, List<u8>> {
+  var found = Map<Text, List<u8>>()
+  for path, contents in files() {
+    if path.strip_prefix("{folder}/") is some(name) { found[name] = contents }
+  }
+
+  found
+}
+
+fn copy_store(from: Str, to: Str) {
+  io.make_folders("./{to}")
+  for name, contents in files_in(from) { write_file("{to}/{name}", contents) }
+}
+
+// What a command printed, and then what its store shows.
+fn outcome(ran: CommandResult, folder: Str) -> List<Text> {
+  [ran, run_command("{folder} history"), run_command("{folder} list --commit 2")].map(
+    each => timeless("{each.exit_code} {each.stdout}{each.stderr}")
+  ) + [run_command("{folder} list").stdout]
+}
+
+// Swaps a copy of one store for a copy of the other, before each of a command's file operations.
+fn check_swaps(command: Str, first: Str, second: Str) {
+  [on_first, on_second] = [first, second].map(store => {
+    copy_store(store, "{store}-alone")
+    outcome(run_command("{store}-alone {command}"), "{store}-alone")
+  }) else panic("there are two")
+
+  var operation = 0
+  loop {
+    operation += 1
+    copy_store(first, "office")
+    copy_store(second, "spare")
+    (ran, swap) = sim.pause_at_file_operation(
+      operation,
+      1m,
+      () => run_command("office {command}"),
+      _ => {
+        io.rename("office", "old")
+        io.rename("spare", "office")
+      },
+    )
+
+    if swap is none { return }
+
+    expect (files_in("office") == files_in(second) and outcome(ran, "old") == on_first)
+      or (files_in("old") == files_in(first) and outcome(ran, "office") == on_second)
+    for folder in ["office", "old"] { io.remove_tree("./{folder}") }
+  }
+}
+
+test "wherever its folder is swapped, a command works on one store and leaves the other untouched"
+    with scenarios {
+  scenarios.run(main, autostart: false, () => {
+    for (store, values) in [("db", ["good", "bad", "bad"]), ("other", ["1", "22", "333"])] {
+      _ = output_of("{store} init --keep 1h")
+      for value in values { _ = output_of("{store} set a {value}") }
+    }
+
+    (circumstance, command) = each(
+      ("", "set a new"),
+      ("", "undo 2"),
+      ("", "rewind --to 1"),
+      ("", "get a --commit 1"),
+      ("", "diff 1"),
+      ("", "history"),
+      ("", "history a"),
+      ("", "reach"),
+      ("interval is over", "delete a"),
+      ("rewind was killed", "list"),
+      ("rewind was killed", "undo 2"),
+    )
+
+    if circumstance == "interval is over" { wait(2h) }
+    if circumstance == "rewind was killed" {
+      control.save("db", control.Control { ..control.load("db"), rewinding_to: 2 })
+    }
+
+    check_swaps(command, "db", "other")
+  })
+}
+
+test "wherever its folder is swapped, a store is made in just one" with scenarios {
+  scenarios.run(main, autostart: false, () => check_swaps("init", "empty", "also-empty"))
+}
