@@ -30,6 +30,7 @@
 14. An undo with `--only` never alters a key outside its prefix.
 15. The preview of an undo with `--only` shows exactly what it would change.
 16. Only a `set`, `delete` or `apply` that was really made ever expires history.
+17. A commit that I was told of is whole in one store, even if its folder was moved meanwhile.
 
 ## Other rules
 - Commit 0 is the empty store. A discarded commit's number is never used again, and is refused as a target.
@@ -57,6 +58,8 @@
   pages have to be recovered from that log. Damage to a commit whose checkpoint hadn't begun can't be
   told from a torn write, so it and any later ones are dropped.
 - A new log gets the permissions and group of `pages`, and its owner too if root makes the commit.
+- A command opens the store's folder once, which may be through a link, and finishes there even if
+  it's moved. `apply` reads its rollout first. A link in place of one of the store's files exits with 3.
 - `init` refuses a folder that has other data in it.
 - Keys, values and notes have to be UTF-8. Keys are compared, and listed, by their bytes.
 - `apply` names one bad key in full, as a JSON string, with anything unsafe to print escaped. It names

@@ -29,20 +29,22 @@ pub fn Control.new(policy: Policy, now: Moment) -> Control {
 
 pub fn Control.newest_base(self) -> read Commit { @bases[@bases.size - 1] }
 
-pub fn path(folder: Path) -> Path { "{folder}/control" }
+pub const file_name = "control"
 
-pub fn damage_in(folder: Path) -> Damaged { Damaged { file: path(folder).display(), offset: 0 } }
+pub fn damage_in(folder: io.Folder) -> Damaged {
+  Damaged { file: folder.name_of(file_name), offset: 0 }
+}
 
-pub fn load(folder: Path) -> Control {
-  block = io.read(path(folder))
+pub fn load(folder: io.Folder) -> Control {
+  block = folder.read(file_name)
   contents = damage.unsealed(block) else fail damage_in(folder)
   bytes.try_decode<Control>(contents) else fail damage_in(folder)
 }
 
-pub fn save(folder: Path, control: Control) {
+pub fn save(folder: io.Folder, control: Control) {
   claim if succeeds {
-    any io.save(file, _, durable) returned _ { file == path(folder) and durable }
+    any io.Folder.save(_, file, _, _, durable) returned _ { file == file_name and durable }
   }
 
-  io.save(path(folder), damage.sealed(bytes.encode(control)))
+  folder.save(file_name, damage.sealed(bytes.encode(control)))
 }

@@ -23,9 +23,7 @@ data Redo { patches: List<Patch>, checksum: u32 }
 
 Redo is Bytes { is_saved = true }
 
-pub fn path(folder: Path, log: CommitNumber) -> Path { "{folder}/{file_name(log)}" }
-
-fn file_name(log: CommitNumber) -> Text { "{log.zero_pad(12)}.log" }
+pub fn file_name(log: CommitNumber) -> Text { "{log.zero_pad(12)}.log" }
 
 fn log_named(name: Str) -> CommitNumber? {
   log = try CommitNumber.of(try name.trim_suffix(".log").to_int())
@@ -33,14 +31,14 @@ fn log_named(name: Str) -> CommitNumber? {
 }
 
 // Makes an empty log. It's going to hold pages, so it gets the page file's permissions and owner.
-pub fn create(log: Path, pages: Path) {
-  io.create_new(log, replacing: pages).sync()
-  io.sync_parent(log)
+pub fn create(folder: io.Folder, log: Str, pages: Str) {
+  folder.create_new(log, replacing: pages).sync()
+  folder.sync()
 }
 
 // Adds a commit to its interval's log. It's durable when this returns.
 pub fn append(
-  folder: Path,
+  folder: io.Folder,
   interval: History,
   commit: Commit,
   before: PageFile,
@@ -55,7 +53,7 @@ pub fn append(
   }
 
   (entry, encoded) = encode_entry(interval, commit, before, after)
-  var log = io.open_appender(path(folder, interval.base.number))
+  var log = folder.open_appender(file_name(interval.base.number))
   if log.size != interval.end() { fail log.file.error(:changed) }
 
   log.add(encoded)
@@ -153,35 +151,35 @@ fn Encoder.finish(take self, index: Extent) -> List<u8> {
 
 // Removes a torn or discarded end from a log, if it has one. It syncs even if there's none, since
 // a failed commit may have been cut off only in memory, and a power cut would bring it back.
-pub fn cut(log: Path, size: Size) {
-  file = io.open_to_write(log, create: false)
+pub fn cut(folder: io.Folder, log: Str, size: Size) {
+  file = folder.open_to_write(log, create: false)
   if file.size() > size { file.resize(size) }
   file.sync()
 }
 
 // A log that a power cut brings back is only removed again, so this needn't be durable.
-pub fn remove_all_but(folder: Path, kept: Set<CommitNumber>) {
-  for name in io.list_names(folder) {
+pub fn remove_all_but(folder: io.Folder, kept: Set<CommitNumber>) {
+  for name in folder.list_names() {
     if log_named(name) is some(log) and not kept.has(log) {
-      io.remove(path(folder, log), durable: false)
+      folder.remove(file_name(log), durable: false)
     }
   }
 }
 
 // Replaces a log with a copy of its first bytes. If a writer died just after a failed sync, its
 // entry reads back though it isn't on the disk, and no later sync would save it.
-pub fn rewrite(log: Path, size: Size) {
-  claim if succeeds { io.save_with(path: log, durable: true) returned _ }
+pub fn rewrite(folder: io.Folder, log: Str, size: Size) {
+  claim if succeeds { io.Folder.save_with(path: log, durable: true) returned _ }
 
-  file = io.open(log)
-  io.save_with(log, add => file.read_with(max_bytes: size, piece => add(piece)))
+  file = folder.open(log)
+  folder.save_with(log, add => file.read_with(max_bytes: size, piece => add(piece)))
 }
 
 // One log, open for reading.
 type LogFile { log: CommitNumber, file: io.File, size: Size }
 
-fn LogFile.open(folder: Path, log: CommitNumber) -> LogFile {
-  file = io.open(path(folder, log))
+fn LogFile.open(folder: io.Folder, log: CommitNumber) -> LogFile {
+  file = folder.open(file_name(log))
   LogFile { log, size: file.size(), file }
 }
 
@@ -215,7 +213,7 @@ fn LogFile.has_body_of(self, entry: Entry) -> Bool {
 }
 
 // Reads an interval as far as a commit that's known to be in it.
-pub fn read_interval(folder: Path, base: Commit, through: CommitNumber) -> History {
+pub fn read_interval(folder: io.Folder, base: Commit, through: CommitNumber) -> History {
   claim if succeeds { result.base == base and result.latest().number == through }
 
   log = LogFile.open(folder, base.number)
@@ -231,7 +229,7 @@ pub fn read_interval(folder: Path, base: Commit, through: CommitNumber) -> Histo
 // Reads the whole commits that a crash left from the offset `start` on. It stops at a torn one, and
 // at one that a rewind discarded, which has a number below `next_number`.
 pub fn read_tail(
-  folder: Path,
+  folder: io.Folder,
   base: Commit,
   start: Size,
   next_number: CommitNumber,
@@ -248,7 +246,7 @@ pub fn read_tail(
 }
 
 // Starts from the page as it was before the change `first`, and replays the redo onto it.
-pub fn rebuild_page(folder: Path, first: PageChange, replay: [Extent]) -> Page {
+pub fn rebuild_page(folder: io.Folder, first: PageChange, replay: [Extent]) -> Page {
   claim never uses files except [files.read]
   claim every logged: Contents {
     every expected: Page {
@@ -280,14 +278,14 @@ pub fn rebuild_page(folder: Path, first: PageChange, replay: [Extent]) -> Page {
 }
 
 // What a page becomes with the redo at this extent.
-pub fn replayed(folder: Path, before: Page, extent: Extent) -> Page {
+pub fn replayed(folder: io.Folder, before: Page, extent: Extent) -> Page {
   redo = bytes.try_decode<Redo>(read(folder, extent)) else fail damage_at(folder, extent)
   page = patched(before, redo.patches)
   if checksum(page) != redo.checksum { fail damage_at(folder, extent) }
   page
 }
 
-fn read(folder: Path, extent: Extent) -> List<u8> {
+fn read(folder: io.Folder, extent: Extent) -> List<u8> {
   claim every logged: Contents {
     if succeeds and hold(folder, logged) and bytes_at(logged, extent) is some(saved) {
       result == saved
@@ -297,6 +295,6 @@ fn read(folder: Path, extent: Extent) -> List<u8> {
   LogFile.open(folder, extent.log).read(extent) else fail damage_at(folder, extent)
 }
 
-fn damage_at(folder: Path, extent: Extent) -> Damaged {
-  Damaged { file: path(folder, extent.log).display(), offset: extent.at }
+fn damage_at(folder: io.Folder, extent: Extent) -> Damaged {
+  Damaged { file: folder.name_of(file_name(extent.log)), offset: extent.at }
 }

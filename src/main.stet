@@ -24,6 +24,37 @@ data BadInput { message: Text }
 
 // Returns any lines to print, so that the store isn't locked while a slow reader takes them.
 fn run(folder: Path, command: Command) -> Text? {
+  // It opens the store's folder once, and reaches the store's files only from there.
+  claim io.Folder.open_to_edit.calls.size + io.Folder.open_or_create.calls.size <= 1
+  claim never uses files except [
+    read_changes,
+    io.Folder.open_to_edit,
+    io.Folder.open_or_create,
+    io.Folder.lock,
+    io.Folder.exists,
+    io.Folder.stat,
+    io.Folder.list,
+    io.Folder.list_names,
+    io.Folder.read,
+    io.Folder.open,
+    io.Folder.open_to_write,
+    io.Folder.open_appender,
+    io.Folder.create_new,
+    io.Folder.save,
+    io.Folder.save_with,
+    io.Folder.sync,
+    io.Folder.remove,
+    io.File.lock,
+    io.File.size,
+    io.File.read_exact,
+    io.File.read_with,
+    io.File.write_at,
+    io.File.resize,
+    io.File.sync,
+    io.Appender.add,
+    io.Appender.sync,
+  ]
+
   // No other command ever changes which commit is the oldest.
   claim before control.save(_, saved) {
     command is :init(_) | :set(_, _, _) | :delete(_, _) | :apply(_, _)

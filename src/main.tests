@@ -1,4 +1,5 @@
 // These tests run the real main on a simulated machine.
+import file_details
 import random
 import sim
 import tasks
@@ -1013,14 +1014,18 @@ fn check_swaps(command: Str, first: Str, second: Str) {
 
     if swap is none { return }
 
-    expect (files_in("office") == files_in(second) and outcome(ran, "old") == on_first)
-      or (files_in("old") == files_in(first) and outcome(ran, "office") == on_second)
+    // The files are compared first, since even a look can finish a killed rewind.
+    kept_first = files_in("old") == files_in(first)
+    kept_second = files_in("office") == files_in(second)
+    expect (kept_second and outcome(ran, "old") == on_first)
+      or (kept_first and outcome(ran, "office") == on_second)
     for folder in ["office", "old"] { io.remove_tree("./{folder}") }
   }
 }
 
 test "wherever its folder is swapped, a command works on one store and leaves the other untouched"
     with scenarios {
+  sim.set_max_delay(0ms)  // `reach` prints the store's age, so that has to stay the same.
   scenarios.run(main, autostart: false, () => {
     for (store, values) in [("db", ["good", "bad", "bad"]), ("other", ["1", "22", "333"])] {
       _ = output_of("{store} init --keep 1h")
@@ -1043,7 +1048,8 @@ test "wherever its folder is swapped, a command works on one store and leaves th
 
     if circumstance == "interval is over" { wait(2h) }
     if circumstance == "rewind was killed" {
-      control.save("db", control.Control { ..control.load("db"), rewinding_to: 2 })
+      folder = io.Folder.open_to_edit("db")
+      control.save(folder, control.Control { ..control.load(folder), rewinding_to: 2 })
     }
 
     check_swaps(command, "db", "other")
@@ -1052,4 +1058,36 @@ test "wherever its folder is swapped, a command works on one store and leaves th
 
 test "wherever its folder is swapped, a store is made in just one" with scenarios {
   scenarios.run(main, autostart: false, () => check_swaps("init", "empty", "also-empty"))
+}
+
+test "a store works through a link, and can be read without permission to write" with scenarios {
+  with_store(() => {
+    file_details.make_symlink("db", "link")
+    expect output_of("link set a good") == "commit 1\n"
+    wait(10m)
+    expect output_of("link set a bad") == "commit 2\n"
+    _ = output_of("link rewind --to 1")
+
+    for name in io.list_names("db") { file_details.chmod("db/{name}", 0o400) }
+    file_details.chmod("db", 0o500)
+    for store in ["db", "link"] {
+      expect output_of("{store} get a") == "good\n"
+      for look in ["history", "history a", "reach", "undo 1 --preview", "rewind --to 0 --preview"] {
+        _ = output_of("{store} {look}")
+      }
+
+      expect run_command("{store} set a b").exit_code == 3
+    }
+  })
+}
+
+test "a link in place of one of a store's files is reported, and not followed" with scenarios {
+  with_store(() => {
+    _ = output_of("db set a b")
+    name = each("control", "pages", "000000000000.log")
+    io.rename("db/{name}", "db/real")
+    file_details.make_symlink("db/real", "db/{name}")
+    ran = run_command(each("db get a", "db set a c"))
+    expect ran.exit_code == 3 and ran.stderr.contains("symbolic link")
+  })
 }

@@ -5,8 +5,8 @@ part of logs
 pub type Contents = Map<CommitNumber, List<u8>>
 
 // Whether every read of these logs has agreed with `logged`.
-pub spec fn hold(folder: Path, logged: Contents) -> Bool {
-  every log, contents in logged { io.holds(path(folder, log).display(), contents) }
+pub spec fn hold(folder: io.Folder, logged: Contents) -> Bool {
+  every log, contents in logged { io.holds(folder.name_of(file_name(log)), contents) }
 }
 
 spec fn bytes_at(logged: Contents, extent: Extent) -> [u8]? {

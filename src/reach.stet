@@ -9,7 +9,7 @@ pub fn Store.reach(self) -> Reach {
     oldest: @oldest(),
     latest: @latest,
     intervals: @control.bases.size,
-    log_bytes: @control.bases.sum(base => Int(io.open(logs.path(@folder, base.number)).size())),
+    log_bytes: @control.bases.sum(base => Int(@folder.open(logs.file_name(base.number)).size())),
     policy: @control.policy,
   }
 }
@@ -19,7 +19,7 @@ fn Store.oldest(self) -> read Commit { @control.bases[0] }
 // Every commit that a rewind can reach, oldest first.
 pub fn Store.commits(self) -> List<Commit> {
   // This tells whether a failed commit was made, so a power cut mustn't bring back one that wasn't.
-  io.sync(@newest_log())
+  @folder.sync(@newest_log())
 
   var commits: List<Commit> = [@oldest()]
   for index, base in @control.bases {

@@ -106,7 +106,7 @@ pub fn Store.preview(self, target: Target) -> Work {
 // crash as it opens, so if another command got in between, the target is checked again before that.
 pub fn Store.reopen_to_rewind(take self, target: Target) -> Writer {
   _ = take @lock
-  store = load(@folder, :writing)
+  store = load(take @folder, :writing)
   has_changed = store.control != @control or store.latest != @latest
   if has_changed and not store.owes_rewind() { _ = store.preview(target) }
   Writer.recover(store)

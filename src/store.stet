@@ -26,9 +26,10 @@ pub table Refusal | message: Str {
   muddled_time    | "the clock went back past that time, so choose a commit from history and give it to --to"
 }
 
-// Holds its lock until it's dropped.
+// Holds its lock until it's dropped. It keeps its folder open, and has no path to it, so it stays
+// with the same files even if the folder is moved.
 pub type Store {
-  folder: Path,
+  folder: io.Folder,
   lock: io.Lock,
   control: Control,
   pages: PageFile,
@@ -37,16 +38,16 @@ pub type Store {
 
 type Access = reading | writing
 
-fn pages_path(folder: Path) -> Path { "{folder}/pages" }
+const pages_name = "pages"
 
-pub fn create(folder: Path, policy: Policy, now: Moment) {
-  io.make_folders(folder)
-  _lock = io.lock("{folder}/")
-  if io.exists(control.path(folder)) { fail Refusal.already_a_store }
-  if not io.list(folder).all(may_be_left_by_create) { fail Refusal.folder_in_use }
+pub fn create(path: Path, policy: Policy, now: Moment) {
+  folder = io.Folder.open_or_create(path)
+  _lock = folder.lock()
+  if folder.exists(control.file_name) { fail Refusal.already_a_store }
+  if not folder.list().all(may_be_left_by_create) { fail Refusal.folder_in_use }
 
-  _ = io.open_to_write(pages_path(folder))
-  _ = io.open_to_write(logs.path(folder, 0))
+  _ = folder.open_to_write(pages_name)
+  _ = folder.open_to_write(logs.file_name(0))
   control.save(folder, Control(policy, now))
 }
 
@@ -56,44 +57,48 @@ fn may_be_left_by_create(entry: io.Entry) -> Bool {
 
 // Waits for any Writer, and finishes a rewind that was killed. Other readers can go on meanwhile.
 // Drop one Store before you open another, or a Writer that came in between would block you both.
-pub fn Store.open(folder: Path) -> Store {
+pub fn Store.open(path: Path) -> Store {
   claim if succeeds { not result.owes_rewind() }
 
-  store = load(folder, :reading)
+  store = load(open_folder(path), :reading)
   if not store.owes_rewind() { return store }
 
-  _ = take store  // The Writer would wait for this lock.
-  writer = Writer.open(folder)
+  _ = take store.lock  // The Writer would wait for this.
+  writer = Writer.recover(load(take store.folder, :writing))
   take writer.store
+}
+
+// Even a reader may have to finish a rewind. Opening to edit takes no permission to write.
+fn open_folder(path: Path) -> io.Folder {
+  io.Folder.open_to_edit(path) catch io.Error { reason: :missing | :not_folder, .. } {
+    fail Refusal.no_store
+  }
 }
 
 fn Store.owes_rewind(self) -> Bool { @control.rewinding_to is not none }
 
-fn load(folder: Path, access: Access) -> Store {
+fn load(take folder: io.Folder, access: Access) -> Store {
   // It never opens at an earlier commit than one whose pages may be in the file.
   claim if succeeds and result.control.checkpointing_to is some(written) {
     result.latest.number >= written
   }
 
-  if not io.exists(control.path(folder)) { fail Refusal.no_store }
+  if not folder.exists(control.file_name) { fail Refusal.no_store }
 
   lock = wait_for_turn(folder, access)
   saved = control.load(folder)
-  var store = Store {
-    folder,
-    lock,
-    latest: saved.checkpoint,
-    control: saved,
-    pages: PageFile(open_pages(folder, access)),
-  }
+  pages = PageFile(open_pages(folder, access))
+  var store = Store { folder, lock, latest: saved.checkpoint, control: saved, pages }
 
-  if io.stat(store.newest_log()) is some(log) and log.size > store.control.log_size {
+  // A link's own size can't rule out a tail.
+  if store.folder.stat(store.newest_log()) is some(log)
+      and (log.size > store.control.log_size or log.kind is :link) {
     store.recover_tail()
   }
 
   // A checkpoint only begins once its commits are durable, so these weren't lost by a torn write.
   if store.control.checkpointing_to is some(written) and store.latest.number < written {
-    fail Damaged { file: store.newest_log().display(), offset: store.control.log_size }
+    fail Damaged { file: store.folder.name_of(store.newest_log()), offset: store.control.log_size }
   }
 
   store
@@ -101,20 +106,20 @@ fn load(folder: Path, access: Access) -> Store {
 
 // Readers that keep overlapping would hold the folder's lock forever. So everyone holds a lock on
 // the page file while waiting for that one, and a waiting writer keeps new readers back.
-fn wait_for_turn(folder: Path, access: Access) -> io.Lock {
+fn wait_for_turn(folder: io.Folder, access: Access) -> io.Lock {
   turnstile = open_pages(folder, access)
   turnstile.lock(shared: access is :reading)
-  io.lock("{folder}/", shared: access is :reading)
+  folder.lock(shared: access is :reading)
 }
 
-fn open_pages(folder: Path, access: Access) -> io.File {
+fn open_pages(folder: io.Folder, access: Access) -> io.File {
   match access {
-    :reading => io.open(pages_path(folder))
-    :writing => io.open_to_write(pages_path(folder), create: false)
+    :reading => folder.open(pages_name)
+    :writing => folder.open_to_write(pages_name, create: false)
   }
 }
 
-fn Store.newest_log(self) -> Path { logs.path(@folder, @control.newest_base().number) }
+fn Store.newest_log(self) -> Text { logs.file_name(@control.newest_base().number) }
 
 fn Store.newest_interval(self) -> History {
   logs.read_interval(@folder, @control.newest_base(), @latest.number)
@@ -126,7 +131,7 @@ fn Store.recover_tail(edit self) {
   // A commit is only taken in once its log, and the name of the control file that lists that log,
   // are synced. Otherwise a power cut could take back what we show.
   claim if @latest != old @latest {
-    io.sync(@newest_log()) returned _ and io.sync(@folder) returned _
+    io.Folder.sync(path: @newest_log()) returned _ and io.Folder.sync(path: "") returned _
   }
 
   // What it stages brings the pages from the checkpoint, or any later commit, to the tail's end.
@@ -144,8 +149,8 @@ fn Store.recover_tail(edit self) {
   tail = logs.read_tail(@folder, @control.newest_base(), @control.log_size, @control.next_number)
   if tail.is_empty() { return }
 
-  io.sync(@newest_log())
-  io.sync(@folder)
+  @folder.sync(@newest_log())
+  @folder.sync()
   var interval = @newest_interval()
   checkpointed = interval.entries.size
   interval.entries.append(tail)
@@ -155,7 +160,13 @@ fn Store.recover_tail(edit self) {
 
 // Whether writing these pages over the store as it was at `since`, or at any later position, makes
 // it exactly as it was at `target`. That supposes that the logs read back as they were written.
-spec fn restores(folder: Path, pages: Pages, history: History, since: Size, target: Size) -> Bool {
+spec fn restores(
+  folder: io.Folder,
+  pages: Pages,
+  history: History,
+  since: Size,
+  target: Size,
+) -> Bool {
   every logged: Contents {
     every versions: List<Version> {
       if logs.hold(folder, logged) and plan.is_recorded(logged, history, versions) {

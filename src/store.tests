@@ -9,6 +9,10 @@ import ./workload {
 
 with Fs, Disk, FileInfo, FileControl = FakeDisk.new()
 
+fn db() -> io.Folder { io.Folder.open_to_edit("db") }
+
+fn log_path(log: CommitNumber) -> Path { "db/{logs.file_name(log)}" }
+
 fn minute(number: Int) -> Moment { Moment.epoch() + 1m * number }
 
 fn new_writer(policy: Policy = Policy {}) -> Writer {
@@ -73,7 +77,7 @@ fn commit_without_sync(changes: Changes) -> io.File {
   start = writer.interval.end()
   _ = writer.commit(changes, writer.store.latest.time)
 
-  log = io.open_to_write(writer.store.newest_log())
+  log = db().open_to_write(writer.store.newest_log())
   written = log.read_all()
   log.resize(start)
   log.sync()
@@ -150,7 +154,7 @@ test "pages that a failed checkpoint added to the file are really saved by the n
   _ = take writer
 
   _ = Writer.open("db")
-  expect control.load("db").checkpoint.number == 2
+  expect control.load(db()).checkpoint.number == 2
   Disk.restart(each(0..5))
   expect has_only(900, "new")
 }
@@ -190,11 +194,11 @@ test "a page that changes at every commit has one image in each interval" {
   _ = new_writer()
   for minutes in 0..15 { _ = commit_at(minutes, numbered(0, 1, "{minutes}")) }
 
-  bases = control.load("db").bases
+  bases = control.load(db()).bases
   expect bases.map(base => Int(base.number)) == [0, 5, 10]
 
   // The page is new in the first interval, so it has no earlier image there.
-  expect bases.map(base => image_count(logs.read_interval("db", base, base.number + 5)))
+  expect bases.map(base => image_count(logs.read_interval(db(), base, base.number + 5)))
     == [0, 1, 1]
 }
 
@@ -250,7 +254,7 @@ fn rewind_both(edit past: List<Snapshot>, target: Target) {
     :time(moment) => past.find_last_where(each => minute(each.minutes) <= moment)
   }
 
-  bases = control.load("db").bases
+  bases = control.load(db()).bases
   if chosen is some(index)
       and past[..=index].find_last_where(each => bases.has(each.commit())) is some(start) {
     work = work_to(past, start, index)
@@ -326,7 +330,7 @@ test "a rewind that loses power, and loses it again as it resumes, is never seen
   }
 
   Disk.restart(each(0..3))
-  saved = control.load("db")
+  saved = control.load(db())
   had_begun = saved.rewinding_to == 2 or saved.checkpoint.number == 2
 
   Disk.power_loss_after = each(3, 7, 10)
@@ -338,8 +342,7 @@ test "a rewind that loses power, and loses it again as it resumes, is never seen
 
 test "a rewind that was killed before its note was durable is never seen half done" {
   three_intervals()
-  io.make_folders("other")
-  control.save("other", Control { ..control.load("db"), rewinding_to: 2 })
+  control.save(io.Folder.open_or_create("other"), Control { ..control.load(db()), rewinding_to: 2 })
   io.copy_file("other/control", "db/next")
   io.rename("db/next", "db/control", durable: false)
 
@@ -386,12 +389,12 @@ test "a rewind can follow commits that have had no checkpoint" {
 
 test "a rewind leaves nothing of the discarded commits in the logs" {
   three_intervals()
-  end = logs.read_interval("db", control.load("db").bases[1], 2).end()
+  end = logs.read_interval(db(), control.load(db()).bases[1], 2).end()
   _ = rewind_to(2)
   expect io.list_names("db").join(" ") == "000000000000.log 000000000001.log control pages"
 
   Disk.restart(each(0..5))
-  expect io.read(logs.path("db", 1)).size == end
+  expect io.read(log_path(1)).size == end
 }
 
 test "a rewind to the latest commit writes nothing, not even the same bytes" {
@@ -404,7 +407,7 @@ test "a rewind to the latest commit writes nothing, not even the same bytes" {
 
 test "nothing is read or committed while a killed rewind can't be finished" {
   three_intervals()
-  control.save("db", Control { ..control.load("db"), rewinding_to: 2 })
+  control.save(db(), Control { ..control.load(db()), rewinding_to: 2 })
   Fs.denied = ["db/000000000001.log"]
   expect records() fails io.Error { reason: :denied, .. }
   expect commit_at(21, Changes()) fails io.Error { reason: :denied, .. }
@@ -412,7 +415,7 @@ test "nothing is read or committed while a killed rewind can't be finished" {
   Fs.denied = []
   expect commit_at(21, Changes()) == 5 and has_only(600, "good")
 
-  control.save("db", Control { ..control.load("db"), rewinding_to: 3 })
+  control.save(db(), Control { ..control.load(db()), rewinding_to: 3 })
   expect records() fails Damaged { .. }
 }
 
@@ -442,7 +445,7 @@ test "a time picks the latest commit at or before it, with ties or a clock that 
 test "a time is picked or refused without the logs before its starting interval" {
   _ = new_writer()
   for minutes in [10, 30, 20, 40] { _ = commit_at(minutes, Changes()) }
-  for log in 0..2 { io.save(logs.path("db", log), "damaged") }
+  for log in 0..2 { io.save(log_path(log), "damaged") }
   expect Writer.open("db").rewind(:time(minute(29))) fails Refusal.muddled_time
   expect Writer.open("db").rewind(:time(minute(30))).target.number == 3
 }
@@ -492,9 +495,9 @@ test "however the clock jumps, a rewind keeps just the commits up to its time, u
 
 test "a damaged image, redo or index stops a rewind before it writes" {
   three_intervals()
-  entry = logs.read_interval("db", control.load("db").bases[1], 2).entries[0]
+  entry = logs.read_interval(db(), control.load(db()).bases[1], 2).entries[0]
   :image(image) = entry.pages[2].earlier else panic("page 2 is a leaf from commit 1")
-  flip_byte(logs.path("db", 1), each(image.at, entry.pages[2].redo.at, entry.end - 1))
+  flip_byte(log_path(1), each(image.at, entry.pages[2].redo.at, entry.end - 1))
 
   files = copy Fs.files
   expect Store.open("db").preview(:commit(2)) fails Damaged { .. }
@@ -585,7 +588,7 @@ test "whichever byte of a log is damaged, a rewind is exact or writes nothing" {
   for minutes in [0, 10, 11, 20] { _ = commit_at(minutes, numbered(0, 1, "{minutes}")) }
 
   // This leaves out most of the image, in which one byte is like another.
-  log = logs.path("db", 1)
+  log = log_path(1)
   at = each(0..io.read(log).size - 4000)
   flip_byte(log, if at < 40 { at } else { at + 4000 })
 
@@ -611,7 +614,7 @@ test "a commit that reached the pages, and was then lost from the log, is report
   _ = take writer
   Fs.free_bytes = 1_000_000
 
-  flip_byte(logs.path("db", 0), end + 100)
+  flip_byte(log_path(0), end + 100)
   expect rewind_to(1) fails Damaged(damage) and damage.offset == end
   expect records() fails Damaged { .. }
 }
@@ -647,7 +650,7 @@ test "after a crash and then damage to the log, what's read is exactly one commi
 
   disarm_faults()
   Disk.restart(rng.below(1000))
-  damage_log(logs.path("db", 0), kind, edit rng)
+  damage_log(log_path(0), kind, edit rng)
 
   latest = Store.open("db").latest.number catch failure {
     expect failure is Damaged(_) | io.Error(io.Error { reason: :missing, .. })
@@ -660,8 +663,8 @@ test "after a crash and then damage to the log, what's read is exactly one commi
 test "the records can be copied out when a damaged log also has a torn end" {
   _ = new_writer()
   _ = commit_at(1, numbered(0, 5, "old"))
-  flip_byte(logs.path("db", 0), 17)
-  io.open_to_write(logs.path("db", 0)).add("torn")
+  flip_byte(log_path(0), 17)
+  io.open_to_write(log_path(0)).add("torn")
   expect has_only(5, "old")
 }
 
@@ -673,10 +676,10 @@ test "no damage to a log stops a read, once every whole commit has had its check
   // These commits are small, so that the damage is often in an index.
   _ = new_writer()
   for number in 1..=3 { _ = commit_at(1, numbered(0, 2, "{number}")) }
-  io.open_to_write(logs.path("db", 0)).add(torn_end)
+  io.open_to_write(log_path(0)).add(torn_end)
 
   var rng = random.new(seed)
-  damage_log(logs.path("db", 0), kind, edit rng)
+  damage_log(log_path(0), kind, edit rng)
   expect has_only(2, "3")
 }
 
@@ -912,7 +915,7 @@ test "an undo of one group neither alters nor names a key outside it" (seed: u32
 
 test "a killed rewind is finished before the past is read, or an undo is planned" {
   three_intervals()
-  control.save("db", Control { ..control.load("db"), rewinding_to: 2 })
+  control.save(db(), Control { ..control.load(db()), rewinding_to: 2 })
   flip_byte("db/pages", 8300)
   match each(0..4) {
     0 => expect Store.open("db").look_back(:commit(3)) fails OutOfReach { .. }
@@ -921,5 +924,5 @@ test "a killed rewind is finished before the past is read, or an undo is planned
     else => expect Store.open("db").commits_changing("key00000").size == 2
   }
 
-  expect control.load("db").rewinding_to is none and has_only(600, "good")
+  expect control.load(db()).rewinding_to is none and has_only(600, "good")
 }

@@ -44,7 +44,7 @@ pub fn Store.plan_undo(self, number: Int, keeps_later: Bool, prefix: Str = "") -
 // Plans under the Writer's own lock, so that no other command can get in before the commit. A
 // Writer clears up after a crash as it opens, so any refusal has to come before that.
 pub fn Writer.open_to_undo(
-  folder: Path,
+  path: Path,
   number: Int,
   keeps_later: Bool,
   prefix: Str = "",
@@ -65,10 +65,10 @@ pub fn Writer.open_to_undo(
   }
 
   // Once the store is open, nothing is written until the plan is made, but to finish a rewind.
-  claim never uses files except [files.read, load, Writer.recover]
+  claim never uses files except [files.read, open_folder, load, Writer.recover]
   claim before Writer.recover(recovered) { recovered.owes_rewind() or Store.plan_undo returned _ }
 
-  var store = load(folder, :writing)
+  var store = load(open_folder(path), :writing)
   if store.owes_rewind() {
     writer = Writer.recover(store)
     store = take writer.store

@@ -14,10 +14,10 @@ pub type Writer {
   }
 
 // Waits until nobody else has the store open, and then clears up after any crash.
-pub fn Writer.open(folder: Path) -> Writer {
+pub fn Writer.open(path: Path) -> Writer {
   claim if succeeds { not result.store.owes_rewind() }
 
-  Writer.recover(load(folder, :writing))
+  Writer.recover(load(open_folder(path), :writing))
 }
 
 fn Writer.recover(take store: Store) -> Writer {
@@ -25,17 +25,15 @@ fn Writer.recover(take store: Store) -> Writer {
 
   // No checkpoint rests on another process's log entries until they've been saved afresh.
   claim before Store.write_checkpoint(recovered, size) {
-    any logs.rewrite(log, copied) returned _ { log == recovered.newest_log() and copied == size }
+    any logs.rewrite(_, log, copied) returned _ { log == recovered.newest_log() and copied == size }
   }
 
-  claim before PageFile.flush(_, _) {
-    any io.sync(path) returned _ { path == old store.folder }
-  }
+  claim before PageFile.flush(_, _) { io.Folder.sync(path: "") returned _ }
 
-  io.sync(store.folder)  // Whoever saved the control file may have died before it was durable.
+  store.folder.sync()  // Whoever saved the control file may have died before it was durable.
   if store.is_ahead_of_checkpoint() {
     end = store.newest_interval().end()
-    logs.rewrite(store.newest_log(), end)
+    logs.rewrite(store.folder, store.newest_log(), end)
     store.write_checkpoint(end)
   }
 
@@ -112,7 +110,7 @@ pub fn Writer.checkpoint(edit self) {
 // The checkpoint comes first, so that recovery never needs any log but the newest.
 fn Writer.start_log(edit self) {
   if @store.is_ahead_of_checkpoint() { @store.write_checkpoint(@interval.end()) }
-  logs.create(logs.path(@store.folder, @store.latest.number), pages_path(@store.folder))
+  logs.create(@store.folder, logs.file_name(@store.latest.number), pages_name)
   @interval = History { base: @store.latest }
 }
 
@@ -174,18 +172,18 @@ fn Store.tidy(self) {
   require not @is_ahead_of_checkpoint()
 
   // It cuts off nothing up to the checkpoint.
-  claim before logs.cut(log, _) { log == @newest_log() }
+  claim before logs.cut(_, log, _) { log == @newest_log() }
   claim before io.File.resize(_, size) { size == @control.log_size }
 
-  logs.cut(@newest_log(), @control.log_size)
+  logs.cut(@folder, @newest_log(), @control.log_size)
   @remove_unlisted_logs()
 }
 
 fn Store.remove_unlisted_logs(self) {
   // No retained interval loses its log.
-  claim before io.remove(removed, _) {
+  claim before io.Folder.remove(_, removed, _) {
     any log: CommitNumber {
-      removed == logs.path(@folder, log) and @control.bases.all(base => base.number != log)
+      removed == logs.file_name(log) and @control.bases.all(base => base.number != log)
     }
   }
 
