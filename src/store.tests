@@ -926,3 +926,31 @@ test "a killed rewind is finished before the past is read, or an undo is planned
 
   expect control.load(db()).rewinding_to is none and has_only(600, "good")
 }
+
+test "a key's history takes no more reading than the logs and the pages, whatever comes and goes" (
+  seed: u32,
+) {
+  // Some of the even keys have long values. The first commit expires, so those are in the page
+  // file.
+  var rng = random.new(seed), writer = new_writer(Policy { keep: 1m }), changes = Changes()
+  for number in 0..8 by 2 {
+    changes["{number}"] = "v".repeat([1, 1, 200_000][rng.below(3)])
+  }
+
+  _ = writer.commit(changes, minute(0))
+  busy = List.filled_by(2, _ => "{2 * rng.below(5) - 1}")
+  for _ in 0..40 {
+    value: Text? = if rng.below(2) == 0 { "1" } else { none }
+    _ = writer.commit(Map.of_pairs([(busy[rng.below(2)], value)]), minute(10))
+  }
+
+  writer.checkpoint()
+  logged = writer.interval.entries.sum(entry => 1 + entry.pages.size)
+  _ = take writer
+
+  store = Store.open("db")
+  key = "{rng.below(9)}x".first_bytes(1 + rng.below(2))
+  reads_before = Disk.read_at.calls.size
+  _ = store.commits_changing(key)
+  expect Disk.read_at.calls.size - reads_before <= 2 * (logged + store.latest.page_count)
+}
