@@ -75,14 +75,10 @@ pub fn Store.commits_changing(self, key: Str) -> List<Commit> {
 
   (route, rewound) = @prepare_rewind(:commit(@oldest().number))
   var pages = Draft(@pages, route.target().page_count, rewound)
-  var value = tree.get(pages, key), watched = tree.pages_for(pages, key), found = List<Commit>()
+  var watch = tree.Watch(pages, key), found = List<Commit>()
   for entry in route.history.entries[route.position..] {
     @replay(entry, edit pages)
-    if not entry.pages.any((number, _) => watched.has(number)) { continue }
-
-    watched = tree.pages_for(pages, key)
-    earlier = replace(edit value, tree.get(pages, key))
-    if value != earlier { found.push(entry.commit) }
+    if watch.advance(pages, entry.pages.keys()) { found.push(entry.commit) }
   }
 
   found

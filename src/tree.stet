@@ -1,6 +1,6 @@
 // The records, in a B+ tree. Each node is a chain, which is one page unless it has a long key or
 // value. Nothing here knows about the log or rewinding, which only see pages.
-part comparing
+part comparing, watching
 
 import bytes
 import ./draft { Draft }
@@ -35,18 +35,6 @@ pub fn get(pages: Draft, key: Str) -> Text? {
       :leaf(records) => return (try records.first_where(record => record.key == key)).value
       :branch(children) => current = read_node(pages, children[child_for(children, key)].page)
     }
-  }
-}
-
-// The pages that `get` reads for a key. Its value can't change unless one of them does.
-pub fn pages_for(pages: Draft, key: Str) -> Set<PageNumber> {
-  if pages.page_count == 0 { return Set.of([root]) }
-
-  var found = Set<PageNumber>(), number = root
-  loop {
-    found.extend(pages.pages_of(number))
-    :branch(children) = read_node(pages, number) else return found
-    number = children[child_for(children, key)].page
   }
 }
 
