@@ -1091,3 +1091,14 @@ test "a link in place of one of a store's files is reported, and not followed" w
     expect ran.exit_code == 3 and ran.stderr.contains("symbolic link")
   })
 }
+
+test "apply and undo name a key that's unsafe to print alike, with JSON's escapes" with scenarios {
+  named = each(`"a\u200f"`, `"a\u200f\u007f"`, `"a\u0085"`, `"a\u202e"`, `"a\udbff\ude80"`)
+  with_store(() => {
+    expect run_command("db apply -", input: "\{{named}: 1}")
+      == bad_input("{named}: must be a string")
+
+    for value in ["first", "second"] { _ = output_of("db apply -", "\{{named}: \"{value}\"}") }
+    expect run_command("db undo 1") == CommandResult { exit_code: 1, stderr: "{refusing}{named}\n" }
+  })
+}
