@@ -1102,3 +1102,32 @@ test "apply and undo name a key that's unsafe to print alike, with JSON's escape
     expect run_command("db undo 1") == CommandResult { exit_code: 1, stderr: "{refusing}{named}\n" }
   })
 }
+
+// A refusal and a conflict have to name the key alike, safely, and so that it reads back.
+fn check_naming(key: Str) {
+  with_store(() => {
+    refusal = run_command("db apply -", input: "\{{json.quote(key)}: 1}").stderr
+    named = refusal.trim_prefix("settingsdb: ").trim_suffix(": must be a string\n")
+    expect json.try_decode<Text>(named) == key
+    expect not named.chars.any(char => char.is_unsafe_to_print())
+
+    for value in ["1", "2"] {
+      _ = output_of("db apply -", "\{{json.quote(key)}: \"{value}\"}")
+    }
+
+    expect run_command("db undo 1").stderr == "{refusing}{named}\n"
+  })
+}
+
+test "any key that's named reads back as that key" (chars: List<Char>) with scenarios {
+  check_naming(chars.map(char => "{char}").join(""))
+}
+
+test "a key with every character that's unsafe to print reads back" with scenarios {
+  var key = ""
+  for code in 0..=0x10ffff {
+    if Char.of(u32(code)) is some(char) and char.is_unsafe_to_print() { key.push_char(char) }
+  }
+
+  check_naming(key)
+}
