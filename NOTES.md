@@ -31,6 +31,7 @@
 15. The preview of an undo with `--only` shows exactly what it would change.
 16. Only a `set`, `delete` or `apply` that was really made ever expires history.
 17. A commit that I was told of is whole in one store, even if its folder was moved meanwhile.
+18. A key that's named in a refusal or a conflict reads back, as JSON, as exactly that key.
 
 ## Other rules
 - Commit 0 is the empty store. A discarded commit's number is never used again, and is refused as a target.
@@ -62,13 +63,14 @@
   it's moved. `apply` reads its rollout first. A link in place of one of the store's files exits with 3.
 - `init` refuses a folder that has other data in it.
 - Keys, values and notes have to be UTF-8. Keys are compared, and listed, by their bytes.
-- `apply` names one bad key in full, as a JSON string, with anything unsafe to print escaped. It names
-  none for a syntax error, a file that isn't UTF-8, or a key with half of a surrogate pair.
+- `apply` and `undo` name a key alike, in full. Anything that's unsafe to print is a JSON escape in lower
+  case, as in `"a\u200f"`, or a pair of them above U+FFFF.
+- `apply` names one bad key, and none for a syntax error, a file that isn't UTF-8, or a key with half of
+  a surrogate pair.
 - `(line N)` follows, except for line 1, the empty key or half of a surrogate pair. It's where the
   value starts, but for a repeated key it's the line of the comma or brace after the value.
 - When `get` or `list` refuses a muddled time, it advises `--commit` where a rewind advises `--to`.
-- An undo's conflicts follow one line that starts with `settingsdb:`. Each has a line to itself, with
-  anything that's unsafe to print written as a JSON escape.
+- An undo's conflicts follow one line that starts with `settingsdb:`. Each has a line to itself.
 - An undo's preview shows the change from today's records to what the undo would leave.
 - An undo waits its turn as a writer before it looks at its commit, so without permission to write it
   exits with 3, even where it would be refused.

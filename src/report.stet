@@ -26,14 +26,21 @@ fn object<T>(items: [T], line_for: fn(T) -> Text) -> Text {
   "\{\n{lines.join(",\n")}\n}"
 }
 
-// One JSON string to a line. Standard error has its own escapes for what's unsafe to print, which
-// aren't JSON, so this leaves it none to make.
-pub fn keys(named: [Text]) -> Text {
-  named.map(key => json.quote(key).chars.map(escaped_if_unsafe).join("")).join("\n")
-}
+pub fn keys(named: [Text]) -> Text { named.map(key_name).join("\n") }
 
-fn escaped_if_unsafe(char: Char) -> Text {
-  if char.is_unsafe_to_print() { `\u` + Int(char).hex(4) } else { "{char}" }
+// A key in a message, as a JSON string. Standard error has its own escapes for what's unsafe to
+// print, which aren't JSON, so this leaves it none to make.
+fn key_name(key: Str) -> Text {
+  var name = ""
+  for char in json.quote(key).chars {
+    if char.is_unsafe_to_print() {
+      for unit in "{char}".to_utf16() { name.add(`\u` + unit.hex(4)) }
+    } else {
+      name.push_char(char)
+    }
+  }
+
+  name
 }
 
 // The time is in full, so that this commit fits it if it's given to --at.
@@ -66,7 +73,7 @@ pub fn bad_rollout(rollout: [u8], error: json.Error) -> Text {
       and error.offset is some(offset)
       and open_key(rollout[..offset]) is some(key) {
     place = error.logged_path().cut_text(", line ").1.map(line => " (line {line})") else ""
-    return "{json.quote(key)}: {error.reason}{place}"
+    return "{key_name(key)}: {error.reason}{place}"
   }
 
   "{error}"
