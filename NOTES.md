@@ -1,14 +1,5 @@
 # Notes
 
-## Open questions
-- **Should `undo N --only PREFIX` overwrite later work under its prefix?** The owner asked that
-  `list PREFIX` then print what it did before commit N. If a later commit has changed a key under the
-  prefix, that can take overwriting it, which rule 12 forbids. Here the rule wins, as in a plain undo.
-  A key that N changed too is a conflict. **A key that only later commits added, changed or deleted
-  stays as it is today, and isn't named,** so the undo succeeds while `list PREFIX` differs from then.
-  One alternative is to count those keys as conflicts too. Another is to restore the whole prefix,
-  which would loosen rule 12.
-
 ## Rules that must always hold
 1. After a rewind, I have exactly the records that I had at the commit I chose.
 2. If a rewind is killed, it finishes before anything is read. I never see half of one.
@@ -17,7 +8,8 @@
    preview doesn't touch them either.
 5. A page's earlier image is saved at most once per interval.
 6. A commit that I was told of survives a kill or a power cut, and no commit is ever half made.
-7. I can always go back as far as the store was told to keep, unless the clock jumps ahead by more.
+7. I can always go back as far as the store was told to keep, unless the clock jumps ahead. A jump
+   of any size can shorten the reach by that much.
 8. After a rewind to a time, every commit that's retained is dated at or before it, and every commit
    that it discarded was dated after it.
 9. A time is refused only if it's in the future or no rewind could keep rule 8, and then my files are

@@ -69,15 +69,17 @@ Build it with `stet build`, which writes tmp/main, and put that on your PATH as 
 - Other keys keep today's values, never stop the undo and are never named. Under the prefix, conflicts,
   `--keep-later` and `--preview` work as above.
 - `list PREFIX` then prints what it did before N, **except for later work, which an undo never
-  overwrites.** A key that N didn't change keeps today's value and isn't named, even under the prefix.
+  overwrites.** A key that N didn't change keeps today's value and is no conflict, even under the prefix.
   To see what still differs, give `diff` the commit before N.
 
 ## Limits
 
-- **A commit made after the clock jumps ahead by more than `--keep` can expire history,** all but the
-  commit before it. Only commits expire anything, so put the clock right before the next one. Where
-  clocks can't be trusted, give `init` a longer `--keep`, or copy the idle store's folder before a
-  rollout. What has expired can only come back from such a copy.
+- **If the clock jumps ahead, by any amount, the reach can shrink by that much,** since that can't be
+  told from time passing. Only a `set`, `delete` or `apply` expires anything, so put the clock right
+  before the next one. Where clocks can't be trusted, give `init` a longer `--keep`, or copy the idle
+  store's folder before a rollout. What has expired can only come back from such a copy.
+- **Copy or restore only a whole store, while it's idle.** Files from different moments aren't detected,
+  and can give wrong answers.
 - **A rewind needs some room on the disk, and none is reserved.** On a full disk its preview can succeed
   while it exits with 3. Free enough for the rollout's pages and a copy of the newest log, and run it
   again. Don't delete the store's own logs to make room.
@@ -121,8 +123,7 @@ longer than a page can add up to 20 ms. `show` of a rollout that changed them al
 Each heading is a rule in NOTES.md, and the lines under it say which part is proved. They share these gaps:
 
 - Each proof is about one call, and none models a crash.
-- They suppose that the store's files belong together, and that nothing else moves or replaces them.
-  **The program doesn't check that,** so copy, move or restore only a whole store, while it's idle.
+- They suppose that the files in the store's folder belong together, and that nothing else changes them.
 - What's proved of the stored data stops at pages. The B+ tree that keeps records in them is only tested.
 - Reading the options and rollouts, and laying out what's printed, are only tested.
 
