@@ -25,10 +25,10 @@ data BadInput { message: Text }
 // Returns any lines to print, so that the store isn't locked while a slow reader takes them.
 fn run(folder: Path, command: Command) -> Text? {
   // It opens the store's folder once, and reaches the store's files only from there.
-  claim io.Folder.open_to_edit.calls.size + io.Folder.open_or_create.calls.size <= 1
+  claim store.open_folder.calls.size + io.Folder.open_or_create.calls.size <= 1
   claim never uses files except [
     read_changes,
-    io.Folder.open_to_edit,
+    store.open_folder,
     io.Folder.open_or_create,
     io.Folder.lock,
     io.Folder.exists,
