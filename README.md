@@ -53,6 +53,8 @@ Build it with `stet build`, which writes tmp/main, and put that on your PATH as 
 - Any other key that N changed is a conflict. Then `undo` commits nothing, exits with 1, and names
   those keys on standard error, never their values. With `--keep-later` it names them, leaves them
   alone and undoes the rest.
+- An undo never expires history, so every group of an old rollout stays in reach until the next `set`,
+  `delete` or `apply`.
 - The oldest retained commit has nothing before it, so `show` and `undo` refuse it, and `history KEY`
   never lists it.
 - Looking and previewing need no more permission or room than `get` does.
@@ -82,7 +84,8 @@ Build it with `stet build`, which writes tmp/main, and put that on your PATH as 
   and can give wrong answers.
 - **A rewind needs some room on the disk, and none is reserved.** On a full disk its preview can succeed
   while it exits with 3. Free enough for the rollout's pages and a copy of the newest log, and run it
-  again. Don't delete the store's own logs to make room.
+  again. Don't delete the store's own logs to make room. A commit can't count on their room either, since
+  it expires history only once it's made.
 - **After a failed sync, what `history` says is only certain once another commit succeeds.** Until then,
   a power cut can lose a commit that it lists but that was never acknowledged. Once the disk is sound,
   make an empty commit with `echo '{}' | settingsdb office apply -`, and then read `history`.
@@ -97,6 +100,9 @@ A store is a folder:
 | `NUMBER.log` | One interval: each commit's redo, and a page's earlier image at its first change. |
 | `control` | The policy, the retained intervals, the checkpoint, and any unfinished checkpoint or rewind. |
 
+A commit that starts an interval is written to a new log. One save of `control` then lists that log and
+drops any expired ones, so history expires only if the commit is made.
+
 A rewind starts from the last interval that began at or before its target. For each page that changed
 after the target, it takes the earliest image since that interval began, and replays the page's redo
 up to the target. It then notes the target in `control`, overwrites the pages, and cuts the logs. If
@@ -104,7 +110,8 @@ it's killed after that note, the next command finishes it before reading anythin
 
 Looking at an earlier commit rebuilds the same pages, and keeps them in memory. Comparing two commits
 reads both trees' branches, and decodes only the leaves that differ. `history KEY` goes back to the
-oldest commit in memory, and replays all the retained redo once.
+oldest commit in memory, and replays all the retained redo once. It reads a node of the tree again only
+if that node has changed.
 
 The engine is src/store.stet and its parts: `create`, `Store` for reading, and `Writer` for `commit`,
 `checkpoint` and `rewind`. src/main.stet drives it.
@@ -116,7 +123,7 @@ that it changes in memory, and `list` holds its output.
 There, `list` took 200 ms. With few changes since the commit, a past `get` took 2 ms, `show` and `diff`
 about 5 ms, and `undo` 12 ms, with or without `--only`. A change that's only near the end of a value
 longer than a page can add up to 20 ms. `show` of a rollout that changed them all took 0.6 s and
-460 MB, and `history KEY` over 10,000 small commits under half a second.
+460 MB, and `history KEY` over 10,000 small commits under half a second, even beside a 10 MB value.
 
 ## What's proved
 
@@ -163,11 +170,11 @@ A checkpoint, below, is the step that writes logged commits to the page file.
   hadn't yet changed in the interval.
 
 **6. Commits last.**
-- A commit succeeds only after its log has been added to and synced, and reads get just the changed
-  pages that it logged.
-- After a crash, a commit that's only in the log is accepted only once that log is synced. The pages
-  that are rebuilt for it are exact, in the sense of rule 1, and the log is saved afresh before they're
-  written.
+- A commit succeeds only after its log has been added to and synced, and, if the log is new, listed in
+  `control`. Reads get just the changed pages that it logged.
+- After a crash, a commit that's only in the log is accepted only once that log and the folder are
+  synced. The pages that are rebuilt for it are exact, in the sense of rule 1, and the log is saved afresh
+  before they're written.
 - A checkpoint doesn't rely on pages that a failed one added to the file, and syncs before it's recorded.
 - A checkpoint saves its commit's number before it overwrites pages, and a store with that note never
   opens at an earlier commit.
@@ -216,6 +223,15 @@ A checkpoint, below, is the step that writes logged commits to the page file.
 - That a store gives both the same plan, and that an undo which succeeds has made its commit, are only
   tested.
 
+**16. Only a `set`, `delete` or `apply` that was made expires history.**
+- No other command, apart from `init`, saves a `control` whose oldest commit differs from the one that
+  it read. Those three save one only after their commit has been added to a log and synced.
+- That history has expired after a kill or a failure only if the commit then reads back is only tested.
+
+**17. A commit is whole in one store, even if its folder is moved.**
+- A command opens the store's folder at most once. Apart from reading a rollout, it reaches files only
+  through that open folder. That this keeps it in one store as the folder moves is only tested.
+
 ## What's only tested or checked
 
 - **Tested:** that the parts add up to exactly the chosen commit's records, and every count in a
@@ -230,6 +246,12 @@ A checkpoint, below, is the step that writes logged commits to the page file.
 - **Tested:** `undo --only`, against those plain maps, in races and on a million records.
 - **Tested:** rule 10, that the key which `apply` names is a wrong one, and that no value is shown, on
   random rollouts with awkward keys.
+- **Tested:** rule 18, that `apply` and `undo` name a key alike and that it reads back, on random keys and
+  on every character that's unsafe to print.
+- **Tested:** swapping the store's folder before each of a command's file operations. test/moved.sh swaps
+  it under the real program, as it commits a million settings.
+- **Tested:** how much `history KEY` reads, as keys come and go among long values. test/wallpaper.sh times
+  it over 1,000 commits, and slow/wallpaper.sh over 10,000.
 - **Tested:** damaged files, commands that run at once and take turns, the files' permissions, and
   what the commands print.
 - **Checked at run time:** the checksum of each page, image, redo, index and control file that's read,
