@@ -38,12 +38,14 @@
   until the next. Nothing limits the logs' size.
 - Rule 2 comes before rules 4 and 13: even a preview or a refused command first finishes a killed rewind. Until
   someone who may write to the store does that, reads fail.
-- Commands wait for each other. Any number may read at once, or one may write. New readers wait
-  behind a waiting writer. There's no time limit, so a command that's suspended holds the others up.
+- Commands wait for each other. Any number may read at once, or one may write. The order isn't strict,
+  so a new reader can overtake a waiting writer, and see the records from before its commit. There's no
+  time limit, so a command that's suspended holds the others up.
 - A commit that's in the log succeeds, with a warning, even if its pages can't be written yet. One
   that exits with 3 may or may not have been made, and `history` tells which. It syncs the newest log
   so that its answer lasts, and fails if it can't. `history KEY` only looks, so it doesn't sync.
-- `reach` doesn't look inside the logs. A preview shows whether they're sound.
+- `reach` doesn't look inside the logs. A preview checks only the parts of them that its own rewind
+  needs, so it says nothing of another target, or of the pages that it wouldn't write.
 - Reads work on a full disk, unless a killed rewind has to be finished. Commits and rewinds need
   some room.
 - Damage is reported, and not repaired. A damaged log stops the commits, rewinds and looks at the past

@@ -29,10 +29,12 @@ Build it with `stet build`, which writes tmp/main, and put that on your PATH as 
   in `"net/port": must be a string (line 3)`.
 - `init` takes `--interval` (5m), `--interval-commits` (1000) and `--keep` (24h). Shorter intervals
   save more images and replay less.
-- It exits with 1 for a refusal or a missing key, 2 for bad arguments or input, and 3 for a failing
-  disk or a damaged store. If only its output is lost, the work is still done, and it exits with 101,
-  or 141 for a closed pipe.
-- Put `--` before a key or a value that starts with a dash.
+- It exits with 1 for a refusal, a missing key or a missing store, so only the message tells an unset key
+  from a wrong path. It exits with 2 for bad arguments or input, and 3 for a failing disk or a damaged
+  store. If only its output is lost, the work is still done, and it exits with 101, or 141 for a closed pipe.
+- Put `--` before a key or a value that starts with a dash. Without it, `set flags -h` prints the help,
+  commits nothing and exits with 0.
+- A repeated option takes its last value, even `--to`. Only a second `--only` is refused.
 
 ## Finding a bad rollout, and undoing it alone
 
@@ -89,6 +91,8 @@ Build it with `stet build`, which writes tmp/main, and put that on your PATH as 
 - **After a failed sync, what `history` says is only certain once another commit succeeds.** Until then,
   a power cut can lose a commit that it lists but that was never acknowledged. Once the disk is sound,
   make an empty commit with `echo '{}' | settingsdb office apply -`, and then read `history`.
+- **A long value slows the keys beside it.** A small commit there can be slow, and can log all of that
+  value. Deleting many keys just after one is slow too.
 
 ## How it works
 
