@@ -15,8 +15,8 @@ fn output_of(arguments: Str, input: Str = "") -> Text {
   ran.stdout
 }
 
-fn refused(message: Str) -> CommandResult {
-  CommandResult { exit_code: 1, stderr: "settingsdb: {message}\n" }
+fn complaint(exit_code: Int, message: Str) -> CommandResult {
+  CommandResult { exit_code, stderr: "settingsdb: {message}\n" }
 }
 
 // Enough records for several pages.
@@ -42,22 +42,21 @@ test "records can be set, read, listed and deleted" with scenarios {
     expect output_of("db delete net/dns") == "commit 3\n"
     expect output_of("db apply -", `{"net/proxy": null}`) == "commit 4\n"
     expect output_of("db list") == "\{\n  \"ui/theme\": \"dark\"\n}\n"
-    expect run_command("db get net/dns") == refused("there's no such key")
+    expect run_command("db get net/dns") == complaint(1, "there's no such key")
   })
 }
 
 test "mistakes are refused, and commit nothing" with scenarios {
   with_store(() => {
-    expect run_command("db init") == refused("there's already a store in that folder")
-    expect run_command("other set a b") == refused("there's no store in that folder")
-    expect run_command("db apply x")
-      == CommandResult { exit_code: 2, stderr: "settingsdb: \"x\": no such file or folder\n" }
+    expect run_command("db init") == complaint(1, "there's already a store in that folder")
+    expect run_command("other set a b") == complaint(1, "there's no store in that folder")
+    expect run_command("db apply x") == complaint(2, "\"x\": no such file or folder")
     for input in [`{"a": "b"`, `{"a": 1}`, `{"a": "b", "a": "c"}`, ""] {
       expect run_command("db apply -", input: input).exit_code == 2
     }
 
     expect run_command("db set a {system.decode_file_name([0xff])}")
-      == CommandResult { exit_code: 2, stderr: "settingsdb: an argument isn't UTF-8\n" }
+      == complaint(2, "an argument isn't UTF-8")
     for option in ["--interval 0s", "--interval-commits 0", "--keep 0s"] {
       expect run_command("other init {option}").exit_code == 2
     }
@@ -78,10 +77,6 @@ test "half a surrogate pair is refused, and doesn't overwrite another key" with 
   })
 }
 
-fn bad_input(message: Str) -> CommandResult {
-  CommandResult { exit_code: 2, stderr: "settingsdb: {message}\n" }
-}
-
 test "a rollout's bad key is named, with its line, and nothing is committed" with scenarios {
   with_store(() => {
     good = `{"net/proxy": "proxy.example", "ui/theme": "light", "old": null}`
@@ -93,7 +88,7 @@ test "a rollout's bad key is named, with its line, and nothing is committed" wit
 
     // A repeat's line is that of the comma or brace after it.
     before = files()
-    expect run_command("db apply twice.json") == bad_input(`"ui/theme": appears twice (line 5)`)
+    expect run_command("db apply twice.json") == complaint(2, `"ui/theme": appears twice (line 5)`)
     for (input, message) in [
       (`{"net/proxy": "p", "net/port": 8080}`, `"net/port": must be a string`),
       (`{"printers": {"floor2": "on"}, "ui/theme": null}`, `"printers": must be a string`),
@@ -106,7 +101,7 @@ test "a rollout's bad key is named, with its line, and nothing is committed" wit
       (`{"a": "p" "b": "q"}`, "must be JSON, but has a syntax error at byte 10"),
       (`[{"a": 1}]`, "must be an object"),
     ] {
-      expect run_command("db apply -", input: input) == bad_input(message)
+      expect run_command("db apply -", input: input) == complaint(2, message)
     }
 
     expect files() == before
@@ -177,7 +172,7 @@ test "however a rollout is written, the key that's named is the wrong one, and n
   place = if has_line { " (line {line})" } else { "" }
   with_store(() => {
     expect run_command("db apply -", input: "{input}}")
-      == bad_input("{json.quote(wrong_key)}: {mistake.reason}{place}")
+      == complaint(2, "{json.quote(wrong_key)}: {mistake.reason}{place}")
   })
 }
 
@@ -223,7 +218,15 @@ fn timeless(text: Str) -> Text {
   out + rest
 }
 
-fn files() -> Map<Text, List<u8>> { main_host().edit_disk(disk => copy disk.files) }
+// The machine's files whose paths start with the prefix, by the rest of their paths.
+fn files(prefix: Str = "") -> Map<Text, List<u8>> {
+  var found = Map<Text, List<u8>>()
+  for path, contents in main_host().edit_disk(disk => copy disk.files) {
+    if path.strip_prefix(prefix) is some(rest) { found[rest] = contents }
+  }
+
+  found
+}
 
 test "an administrator previews going back an hour, and then goes" with scenarios {
   with_store(() => {
@@ -245,7 +248,7 @@ test "an administrator previews going back an hour, and then goes" with scenario
 
     expect timeless(output_of("db rewind --ago 1h")) == "rewound {work}"
     expect output_of("db get key00001") == "{"b".repeat(900)}\n"
-    expect run_command("db get key00009") == refused("there's no such key")
+    expect run_command("db get key00009") == complaint(1, "there's no such key")
     expect output_of("db set a b") == "commit 5\n"
   })
 }
@@ -260,7 +263,7 @@ test "a rewind that's refused, or has nothing to do, changes no file" with scena
     }
 
     expect run_command("db rewind --at 9999-01-01T00:00:00Z")
-      == refused("that time is in the future")
+      == complaint(1, "that time is in the future")
     for options in ["", "--to 1 --ago 1h", "--ago=-1h"] {
       expect run_command("db rewind {options}").exit_code == 2
     }
@@ -274,7 +277,10 @@ test "a rewind that's refused, or has nothing to do, changes no file" with scena
 }
 
 fn clock_went_back() -> CommandResult {
-  refused("the clock went back past that time, so choose a commit from history and give it to --to")
+  complaint(
+    1,
+    "the clock went back past that time, so choose a commit from history and give it to --to",
+  )
 }
 
 test "after a clock reset, a time that it muddled is refused, and --to still works" with scenarios {
@@ -294,7 +300,7 @@ test "after a clock reset, a time that it muddled is refused, and --to still wor
       expect run_command("{rewind} --at 2020-01-01T00:00:00Z") == clock_went_back()
       expect run_command("{rewind} --at 1960-01-01T00:00:00Z").stderr.contains("retained history")
       expect run_command("{rewind} --at 9999-01-01T00:00:00Z")
-        == refused("that time is in the future")
+        == complaint(1, "that time is in the future")
     }
 
     // No earlier commit is dated after this time, so it isn't muddled.
@@ -425,8 +431,7 @@ test "damage is reported with its place" with scenarios {
   with_store(() => {
     _ = output_of("db set a b")
     write_file("db/pages", "")
-    expect run_command("db get a")
-      == CommandResult { exit_code: 3, stderr: "settingsdb: db/pages is damaged at byte 4096\n" }
+    expect run_command("db get a") == complaint(3, "db/pages is damaged at byte 4096")
   })
 }
 
@@ -509,8 +514,9 @@ test "get and list refuse the targets that a rewind does" with scenarios {
 
     move_clock(-10m)
     _ = output_of("db set a c")
-    expect run_command(each("db list --ago 0s", "db get a --ago 0s")) == refused(
-      "the clock went back past that time, so choose a commit from history and give it to --commit"
+    expect run_command(each("db list --ago 0s", "db get a --ago 0s")) == complaint(
+      1,
+      "the clock went back past that time, so choose a commit from history and give it to --commit",
     )
   })
 }
@@ -581,7 +587,11 @@ test "a commit that isn't retained is refused, and so is showing or undoing the 
 
     expect run_command(
       each("db show 1", "db undo 1", "db undo 1 --preview", "db undo 1 --only key")
-    ) == refused("that's the oldest retained commit, so there's no earlier one to compare it with")
+    )
+      == complaint(
+        1,
+        "that's the oldest retained commit, so there's no earlier one to compare it with",
+      )
     for command in [
       "show", "show x", "show 2 5", "diff", "diff 1 x", "diff 1 2 5", "undo", "undo x",
     ] {
@@ -718,11 +728,14 @@ test "an undo and another command at once act as if one ran after the other" wit
   with_store(() => {
     _ = output_of("db apply -", `{"a": "good", "b": "good"}`)
     _ = output_of("db apply -", `{"a": "bad", "b": "bad"}`)
-    check_concurrent(
-      each("db undo 2", "db undo 2 --keep-later"),
-      each("db set a mine", "db delete b", "db rewind --to 1", "db undo 2", "db diff 1"),
-      reads: ["db list"],
-    )
+    options = each("", "--keep-later", "--only a")
+    other = if options == "--only a" {
+      each("set a mine", "set b mine", "undo 2 --only b")
+    } else {
+      each("set a mine", "delete b", "rewind --to 1", "undo 2", "diff 1")
+    }
+
+    check_concurrent("db undo 2 {options}", "db {other}", reads: ["db list"])
   })
 }
 
@@ -837,7 +850,7 @@ test "a prefix that's empty, isn't UTF-8 or is given twice is a bad argument" wi
     }
 
     expect run_command("{undo} --only {system.decode_file_name([0xc3])}")
-      == bad_input("an argument isn't UTF-8")
+      == complaint(2, "an argument isn't UTF-8")
     expect files() == before
   })
 }
@@ -851,20 +864,6 @@ test "the help offers one prefix, and other options can still be repeated" with 
     _ = output_of("db set a b")
     _ = output_of("db undo 1 --only a -m first -m last")
     expect timeless(output_of("db history")).ends_with("commit 2 at TIME \"last\"\n")
-  })
-}
-
-test "an undo of one group and another command at once act as if one ran after the other"
-    with scenarios {
-  set_time_limit(120s)
-  with_store(() => {
-    _ = output_of("db apply -", `{"a": "good", "b": "good"}`)
-    _ = output_of("db apply -", `{"a": "bad", "b": "bad"}`)
-    check_concurrent(
-      "db undo 2 --only a",
-      each("db set a mine", "db set b mine", "db undo 2 --only b"),
-      reads: ["db list"],
-    )
   })
 }
 
@@ -969,18 +968,9 @@ test "when all of the history is too old, a set, delete or apply expires it, and
   })
 }
 
-fn files_in(folder: Str) -> Map<Text, List<u8>> {
-  var found = Map<Text, List<u8>>()
-  for path, contents in files() {
-    if path.strip_prefix("{folder}/") is some(name) { found[name] = contents }
-  }
-
-  found
-}
-
 fn copy_store(from: Str, to: Str) {
   io.make_folders("./{to}")
-  for name, contents in files_in(from) { write_file("{to}/{name}", contents) }
+  for name, contents in files("{from}/") { write_file("{to}/{name}", contents) }
 }
 
 // What a command printed, and then what its store shows.
@@ -1015,8 +1005,8 @@ fn check_swaps(command: Str, first: Str, second: Str) {
     if swap is none { return }
 
     // The files are compared first, since even a look can finish a killed rewind.
-    kept_first = files_in("old") == files_in(first)
-    kept_second = files_in("office") == files_in(second)
+    kept_first = files("old/") == files("{first}/")
+    kept_second = files("office/") == files("{second}/")
     expect (kept_second and outcome(ran, "old") == on_first)
       or (kept_first and outcome(ran, "office") == on_second)
     for folder in ["office", "old"] { io.remove_tree("./{folder}") }
@@ -1092,35 +1082,30 @@ test "a link in place of one of a store's files is reported, and not followed" w
   })
 }
 
-test "apply and undo name a key that's unsafe to print alike, with JSON's escapes" with scenarios {
-  named = each(`"a\u200f"`, `"a\u200f\u007f"`, `"a\u0085"`, `"a\u202e"`, `"a\udbff\ude80"`)
-  with_store(() => {
-    expect run_command("db apply -", input: "\{{named}: 1}")
-      == bad_input("{named}: must be a string")
+// Returns the name for a key that a rollout spells as `quoted`. A refusal and a conflict have to
+// name it alike, safely, and so that it reads back.
+fn checked_name(key: Str, quoted: Str) -> Text {
+  refusal = run_command("db apply -", input: "\{{quoted}: 1}")
+  named = refusal.stderr.trim_prefix("settingsdb: ").trim_suffix(": must be a string\n")
+  expect refusal == complaint(2, "{named}: must be a string")
+  expect json.try_decode<Text>(named) == key
+  expect not named.chars.any(char => char.is_unsafe_to_print())
 
-    for value in ["first", "second"] { _ = output_of("db apply -", "\{{named}: \"{value}\"}") }
-    expect run_command("db undo 1") == CommandResult { exit_code: 1, stderr: "{refusing}{named}\n" }
-  })
+  for value in ["first", "second"] { _ = output_of("db apply -", "\{{quoted}: \"{value}\"}") }
+  expect run_command("db undo 1") == CommandResult { exit_code: 1, stderr: "{refusing}{named}\n" }
+  named
 }
 
-// A refusal and a conflict have to name the key alike, safely, and so that it reads back.
-fn check_naming(key: Str) {
+test "apply and undo name a key that's unsafe to print alike, with JSON's escapes" with scenarios {
+  quoted = each(`"a\u200f"`, `"a\u200f\u007f"`, `"a\u0085"`, `"a\u202e"`, `"a\udbff\ude80"`)
   with_store(() => {
-    refusal = run_command("db apply -", input: "\{{json.quote(key)}: 1}").stderr
-    named = refusal.trim_prefix("settingsdb: ").trim_suffix(": must be a string\n")
-    expect json.try_decode<Text>(named) == key
-    expect not named.chars.any(char => char.is_unsafe_to_print())
-
-    for value in ["1", "2"] {
-      _ = output_of("db apply -", "\{{json.quote(key)}: \"{value}\"}")
-    }
-
-    expect run_command("db undo 1").stderr == "{refusing}{named}\n"
+    expect checked_name(json.decode<Text>(quoted), quoted) == quoted
   })
 }
 
 test "any key that's named reads back as that key" (chars: List<Char>) with scenarios {
-  check_naming(chars.map(char => "{char}").join(""))
+  key = chars.map(char => "{char}").join("")
+  with_store(() => { _ = checked_name(key, json.quote(key)) })
 }
 
 test "a key with every character that's unsafe to print reads back" with scenarios {
@@ -1129,5 +1114,5 @@ test "a key with every character that's unsafe to print reads back" with scenari
     if Char.of(u32(code)) is some(char) and char.is_unsafe_to_print() { key.push_char(char) }
   }
 
-  check_naming(key)
+  with_store(() => { _ = checked_name(key, json.quote(key)) })
 }
