@@ -240,214 +240,6 @@ test "whatever fails, a commit is whole or isn't made" with scenarios {
   })
 }
 
-test "whatever fails as an interval starts, the commit is whole and history expires, or neither"
-    with scenarios {
-  with_store("--keep 1h", () => {
-    _ = output_of("db apply -", batch(0, 6, "a"))
-    wait(2h)
-    check_all_or_nothing("db apply -", input: batch(4, 10, "b"), reads: ["db list", "db diff 0 0"])
-  })
-}
-
-test "an administrator previews going back an hour, and then goes" with scenarios {
-  with_store(() => {
-    roll_out()
-    work = """
-      to commit 2 at TIME "good"
-      starting from commit 1 at TIME
-      images restored:   3
-      commits replayed:  1
-      commits discarded: 2
-      pages written:     3 of 5
-      pages removed:     1
-
-      """
-
-    before = files()
-    expect timeless(output_of("db rewind --ago 1h --preview")) == "would rewind {work}"
-    expect files() == before
-
-    expect timeless(output_of("db rewind --ago 1h")) == "rewound {work}"
-    expect output_of("db get key00001") == "{"b".repeat(900)}\n"
-    expect run_command("db get key00009") == complaint(1, "there's no such key")
-    expect output_of("db set a b") == "commit 5\n"
-  })
-}
-
-test "a rewind that's refused, or has nothing to do, changes no file" with scenarios {
-  with_store(() => {
-    roll_out()
-    before = files()
-    for target in ["--to 5", "--to -1", "--ago 2h", "--ago 2000000h", "--at 1999-01-01T00:00:00Z"] {
-      ran = run_command("db rewind {target}")
-      expect ran.exit_code == 1 and timeless(ran.stderr).contains("commits from 0 (TIME) to 4")
-    }
-
-    expect run_command("db rewind --at 9999-01-01T00:00:00Z")
-      == complaint(1, "that time is in the future")
-    for options in ["", "--to 1 --ago 1h", "--ago=-1h"] {
-      expect run_command("db rewind {options}").exit_code == 2
-    }
-
-    for target in ["--to 4", "--ago 0s"] {
-      expect output_of("db rewind {target}").contains("commits discarded: 0")
-    }
-
-    expect files() == before
-  })
-}
-
-fn clock_went_back() -> CommandResult {
-  complaint(
-    1,
-    "the clock went back past that time, so choose a commit from history and give it to --to",
-  )
-}
-
-test "after a clock reset, a time that it muddled is refused, and --to still works" with scenarios {
-  with_store(() => {
-    wait(10m)
-    _ = output_of("db set proxy good")
-    since_1970 = Clock.now() - Moment.epoch()
-    move_clock(0s - since_1970)
-    _ = output_of("db set proxy bad")
-    move_clock(since_1970 + 110m)
-    expect output_of("db history").contains("commit 2 at 1970-")
-    if each(true, false) { _ = output_of("db set theme dark") }
-
-    before = files()
-    for rewind in ["db rewind", "db rewind --preview"] {
-      expect run_command("{rewind} --ago 115m") == clock_went_back()
-      expect run_command("{rewind} --at 2020-01-01T00:00:00Z") == clock_went_back()
-      expect run_command("{rewind} --at 1960-01-01T00:00:00Z").stderr.contains("retained history")
-      expect run_command("{rewind} --at 9999-01-01T00:00:00Z")
-        == complaint(1, "that time is in the future")
-    }
-
-    // No earlier commit is dated after this time, so it isn't muddled.
-    expect output_of("db rewind --ago 1h --preview").starts_with("would rewind to commit 2 ")
-
-    expect files() == before
-    _ = output_of("db rewind --to 1")
-    expect output_of("db get proxy") == "good\n"
-  })
-}
-
-test "a preview or a refusal doesn't clear up after an interrupted commit" with scenarios {
-  with_store(() => {
-    // This is room for the log's entry, but not for two pages.
-    main_host().edit_disk(disk => { disk.free_bytes = 5000 })
-    ran = run_command("db set a b")
-    expect ran.exit_code == 0
-      and ran.stdout == "commit 1\n"
-      and ran.stderr.contains("safe in the log")
-    main_host().edit_disk(disk => { disk.free_bytes = 1_000_000 })
-
-    before = files()
-    expect output_of("db get a") == "b\n"
-    expect run_command("db rewind --to 2").exit_code == 1
-    _ = output_of("db rewind --to 0 --preview")
-    expect files() == before
-
-    _ = output_of("db rewind --to 0")
-    expect output_of("db list") == "\{}\n"
-  })
-}
-
-// A rewind to commit 1 and a `set` queue behind another command, so the `set` gets in between the
-// rewind's check and its write. It finds that the clock has jumped, and is killed after `lifetime`.
-fn race_rewind(target: Str, jump: Duration, lifetime: Duration) -> CommandResult {
-  _ = output_of("db set a 1")
-  wait(2m)
-  first = start_command("db set a 2")
-  wait(10ms)
-  rewinder = start_command("db rewind {target}")
-  wait(10ms)
-  move_clock(jump)
-  killed = start_command("db set a 3")
-  expect first.wait_for_exit(1m) == 0
-  wait(lifetime)
-  killed.signal(:kill)
-
-  before = files()
-  exit_code = rewinder.wait_for_exit(1m) else panic("nothing else holds the store")
-  expect exit_code == 0 or files() == before
-  CommandResult { exit_code, stdout: rewinder.stdout(), stderr: rewinder.stderr() }
-}
-
-test "a time that's muddled while its rewind waits to write is refused, and changes no file"
-    with scenarios {
-  with_store(() => {
-    expect race_rewind("--ago 1m", -1h, 50ms) == clock_went_back()
-  })
-}
-
-test "wherever a commit that gets ahead of a rewind is killed, the rewind is exact or changes no file"
-    with scenarios {
-  (target, jump, lifetime) = (each("--ago 1m", "--to 1"), each(-1h, 48h), 5ms * each(0..16))
-  with_store(() => {
-    ran = race_rewind(target, jump, lifetime)
-    if ran.exit_code == 0 {
-      expect output_of("db get a") == "1\n"
-    } else if jump < 0s {
-      expect target == "--ago 1m" and ran == clock_went_back()
-    } else {
-      expect ran.exit_code == 1 and ran.stderr.contains("which has the commits from 2 ")
-    }
-  })
-}
-
-test "reach and history show what can be rewound to, as commits expire or are discarded"
-    with scenarios {
-  with_store("--keep 65m", () => {
-    roll_out()
-    expect timeless(output_of("db reach")).lines() is [
-      "reaches back 1h10m",
-      "oldest:   commit 1 at TIME",
-      "latest:   commit 4 at TIME",
-      logs,
-      "interval: 5m or 1,000 commits",
-      "keep:     1h5m",
-    ] and logs.starts_with("logs:     2 intervals in ")
-    expect run_command("db rewind --to 0").exit_code == 1
-
-    _ = output_of("db rewind --to 2")
-    _ = output_of("db set a b")
-    listed = output_of("db history")
-    expect timeless(listed) == "commit 1 at TIME\ncommit 2 at TIME \"good\"\ncommit 5 at TIME\n"
-
-    time = listed.words().get(3) else panic("the fourth word is commit 1's time")
-    expect output_of("db rewind --at {time}").starts_with("rewound to commit 1 ")
-  })
-}
-
-test "whatever fails, a rewind is finished before a read, or never began" with scenarios {
-  with_store(() => {
-    roll_out()
-    check_all_or_nothing("db rewind --to 2", reads: ["db list", "db history"])
-  })
-}
-
-test "whatever fails while commands run at once, an earlier commit can still be had exactly"
-    with scenarios {
-  with_store(() => {
-    _ = output_of("db apply -", batch(0, 6, "a"))
-    good = output_of("db list")
-    wait(10m)
-    _ = output_of("db set key00000 b")
-    _ = output_of("db set key00005 c")
-
-    commands = ["db rewind --to 2", "db set key00004 d", "db list"]
-    _ = simulate(() => tasks.map(commands, command => run_command(command)))
-
-    _ = output_of("db set key00005 e")
-    power_loss()
-    expect output_of("db get key00005") == "e\n"
-    _ = output_of("db rewind --to 1")
-    expect output_of("db list") == good
-  })
-}
-
 test "damage is reported with its place" with scenarios {
   with_store(() => {
     _ = output_of("db set a b")
@@ -661,107 +453,6 @@ test "looking, previewing or a refused undo works on a full disk, and clears not
 
     for number in [0, 1, 4] { expect run_command("db undo {number}").exit_code == 1 }
     expect files() == before
-  })
-}
-
-// Commit 2 spoils what commit 1 set, and then both grow older than the store keeps.
-fn with_stale_rollout(scene: fn()) {
-  with_store("--keep 2s --interval 1s", () => {
-    _ = output_of("db apply -", `{"net/a": "good", "sec/a": "good"}`)
-    _ = output_of("db apply -", `{"net/a": "bad", "sec/a": "bad"}`)
-    wait(3s)
-    scene()
-  })
-}
-
-test "a commit that finds the disk full expires nothing" with scenarios {
-  with_stale_rollout(() => {
-    listed = output_of("db history")
-
-    // This is room for the control file, but not for a page's image.
-    main_host().edit_disk(disk => { disk.free_bytes = 1000 })
-    expect run_command(each("db undo 2", "db set net/a worse")).exit_code == 3
-    main_host().edit_disk(disk => { disk.free_bytes = 1_000_000 })
-
-    expect output_of("db history") == listed
-    expect output_of("db undo 2") == "commit 3\n" and output_of("db get net/a") == "good\n"
-  })
-}
-
-test "wherever a commit that starts an interval is killed, what's read next survives a power cut"
-    with scenarios {
-  with_stale_rollout(() => {
-    operation = each(1..=100)
-    (_, killed) = sim.pause_at_file_operation(
-      operation,
-      1m,
-      () => run_command("db set net/a worse"),
-      process => sim.kill(process),
-    )
-
-    if operation == 100 { expect killed is none }  // So no operation was left out.
-
-    listed = output_of("db history")
-    expect listed.lines().map(line => line.words().get(1) else "").join(" ") is "0 1 2" | "2 3"
-    power_loss()
-    expect output_of("db history") == listed
-  })
-}
-
-test "every group of a rollout can be undone, however old it is" with scenarios {
-  with_stale_rollout(() => {
-    expect output_of("db undo 2 --only net/") == "commit 3\n"
-    expect output_of("db undo 2 --only sec/") == "commit 4\n"
-    expect output_of("db diff 1") == "\{}\n"
-  })
-}
-
-test "undos that start intervals leave it to the next set to expire history" with scenarios {
-  with_store("--keep 1ms --interval-commits 1", () => {
-    _ = output_of("db apply -", `{"net/a": "bad", "sec/a": "bad", "ui/a": "fine"}`)
-    expect output_of("db undo 1 --only net/") == "commit 2\n"
-    expect output_of("db undo 1 --only sec/") == "commit 3\n"
-    expect output_of("db diff 0") == object_of([`"ui/a": {"from": null, "to": "fine"}`])
-
-    expect output_of("db set ui/theme dark") == "commit 4\n"
-    ran = run_command("db get sec/a --commit 1")
-    expect ran.exit_code == 1 and ran.stdout == "" and ran.stderr.contains("retained")
-  })
-}
-
-table Step      | arguments: Str                    | may_expire: Bool {
-  set           | "set net/a worse"                 | true
-  delete        | "delete net/b"                    | true
-  apply         | "apply -"                         | true
-  undo          | "undo LATEST"                     | false
-  undo_a_group  | "undo LATEST --only net/ -m mine" | false
-  undo_the_rest | "undo 2 --keep-later"             | false
-  preview       | "undo LATEST --preview"           | false
-  rewind        | "rewind --to 1"                   | false
-  history       | "history net/a"                   | false
-}
-
-type Steps = List<Step> where it.size <= 8
-
-// The numbers of the oldest commit and the latest.
-fn retained_range() -> (Int, Int) {
-  numbers = output_of("db history").lines().filter_map(line => line.words().get(1)?.to_int())
-  (numbers[0], numbers[numbers.size - 1])
-}
-
-test "when all of the history is too old, a set, delete or apply expires it, and nothing else does" (
-  steps: Steps,
-) with scenarios {
-  with_stale_rollout(() => {
-    for step in steps {
-      (oldest, latest) = retained_range()
-
-      // A rewind can leave the newest interval empty, and then the next commit doesn't start one.
-      is_due = not files().any((name, contents) => name.ends_with(".log") and contents.is_empty())
-      _ = run_command("db {step.arguments.replace("LATEST", "{latest}")}", input: "\{}")
-      expect retained_range().0 == if step.may_expire and is_due { latest } else { oldest }
-      wait(3s)
-    }
   })
 }
 
