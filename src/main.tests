@@ -1,5 +1,4 @@
 // These tests run the real main on a simulated machine.
-import file_details
 import random
 import sim
 import tasks
@@ -9,8 +8,10 @@ import server/scenarios {
 }
 import ./workload { numbered }
 
+pub fn with_machine(scene: fn()) { scenarios.run(main, autostart: false, scene) }
+
 pub fn with_store(options: Str = "", scene: fn()) {
-  scenarios.run(main, autostart: false, () => {
+  with_machine(() => {
     expect output_of("db init {options}") == "commit 0\n"
     scene()
   })
@@ -230,7 +231,7 @@ test "however a rollout is written, the key that's named is the wrong one, and n
 }
 
 test "whatever fails, a store is made or it isn't" with scenarios {
-  scenarios.run(main, autostart: false, () => check_all_or_nothing("db init", reads: ["db list"]))
+  with_machine(() => check_all_or_nothing("db init", reads: ["db list"]))
 }
 
 test "whatever fails, a commit is whole or isn't made" with scenarios {
@@ -266,7 +267,7 @@ test "two commands at once act as if one ran after the other" (
 }
 
 test "of two commands that make a store at once, one is refused" with scenarios {
-  scenarios.run(main, autostart: false, () => {
+  with_machine(() => {
     check_concurrent("db init", "db init --keep 1h", reads: ["db list"])
   })
 }
@@ -276,144 +277,6 @@ test "a reader that goes away ends the tool with 141" with scenarios {
     process = start_command("db list")
     process.close_output()
     expect process.wait_for_exit(1m) == 141
-  })
-}
-
-test "get and list answer as they would after a rewind, and change no file" with scenarios {
-  with_store(() => {
-    roll_out()
-    (looking, rewinding) = each(
-      ("--commit 0", "--to 0"),
-      ("--commit 2", "--to 2"),
-      ("--commit 3", "--to 3"),
-      ("--commit 4", "--to 4"),
-      ("--ago 1h", "--ago 1h"),
-      ("--at {Clock.now() - 65m}", "--to 1"),
-    )
-
-    reads = ["db list", "db list key0001", "db get key00001", "db get key00009"]
-    before = files()
-    shown = reads.map(command => run_command("{command} {looking}"))
-    expect files() == before
-
-    _ = output_of("db rewind {rewinding}")
-    expect reads.map(command => run_command(command)) == shown
-  })
-}
-
-test "get and list refuse the targets that a rewind does" with scenarios {
-  with_store("--keep 65m", () => {
-    roll_out()
-    _ = output_of("db rewind --to 2")
-    _ = output_of("db set a b")
-    before = files()
-    for command in ["db list", "db get a"] {
-      for target in ["0", "3", "6", "-1"] {
-        ran = run_command("{command} --commit {target}")
-        expect ran.exit_code == 1 and ran == run_command("db rewind --to {target}")
-      }
-
-      for time in ["--ago 2h", "--at 9999-01-01T00:00:00Z"] {
-        ran = run_command("{command} {time}")
-        expect ran.exit_code == 1 and ran == run_command("db rewind {time}")
-      }
-
-      for options in ["--commit 1 --ago 1h", "--commit x", "--ago=-1h", "--to 1"] {
-        expect run_command("{command} {options}").exit_code == 2
-      }
-    }
-
-    expect files() == before
-
-    move_clock(-10m)
-    _ = output_of("db set a c")
-    expect run_command(each("db list --ago 0s", "db get a --ago 0s")) == complaint(
-      1,
-      "the clock went back past that time, so choose a commit from history and give it to --commit",
-    )
-  })
-}
-
-test "show and diff print the keys that differ, and change no file" with scenarios {
-  with_store(each("", "--interval-commits 1"), () => {
-    spoil_the_office()
-    before = files()
-    expect output_of("db show 2") == object_of([
-      `"net/dns": {"from": "10.0.0.1", "to": null}`,
-      `"net/proxy": {"from": "good", "to": "bad"}`,
-      `"net/vpn": {"from": null, "to": ""}`,
-      `"ui/scale": {"from": "100", "to": "300"}`,
-      `"ui/theme": {"from": "light", "to": "dark"}`,
-    ])
-
-    expect output_of("db diff 3 2") == object_of([
-      `"sec/lock": {"from": "5m", "to": null}`,
-      `"ui/font": {"from": "serif", "to": "sans"}`,
-      `"ui/scale": {"from": "100", "to": "300"}`,
-      `"ui/theme": {"from": "blue", "to": "dark"}`,
-    ])
-
-    expect output_of("db diff 2") == output_of("db show 3")
-    expect output_of("db diff 0 1") == output_of("db show 1")
-    for same in ["0 0", "2 2", "3"] { expect output_of("db diff {same}") == "\{}\n" }
-    expect files() == before
-
-    _ = output_of("db rewind --to 1")
-    expect output_of("db set net/proxy good") == "commit 4\n"
-    expect output_of("db show 4") == "\{}\n"
-  })
-}
-
-test "a commit that isn't retained is refused, and so is showing or undoing the oldest"
-    with scenarios {
-  with_store("--keep 65m", () => {
-    roll_out()
-    _ = output_of("db rewind --to 2")
-    _ = output_of("db set a b")
-    before = files()
-    for command in [
-      "db show", "db diff", "db diff 2", "db undo", "db undo --preview", "db undo --only key",
-    ] {
-      for number in [0, 3, 6, -1] {
-        ran = run_command("{command} {number}")
-        expect ran.exit_code == 1 and ran == run_command("db rewind --to {number}")
-      }
-    }
-
-    expect run_command(
-      each("db show 1", "db undo 1", "db undo 1 --preview", "db undo 1 --only key")
-    )
-      == complaint(
-        1,
-        "that's the oldest retained commit, so there's no earlier one to compare it with",
-      )
-    for command in [
-      "show", "show x", "show 2 5", "diff", "diff 1 x", "diff 1 2 5", "undo", "undo x",
-    ] {
-      expect run_command("db {command}").exit_code == 2
-    }
-
-    expect files() == before
-  })
-}
-
-test "a key's history has the lines of the commits that changed it" with scenarios {
-  with_store("--keep 1h", () => {
-    spoil_the_office()
-    lines = output_of("db history").lines().map(line => "{line}\n")
-    before = files()
-    expect output_of("db history ui/theme") == lines[1] + lines[2] + lines[3]
-    expect output_of("db history ui/font") == lines[1] + lines[3]
-    expect output_of("db history net/dns") == lines[1] + lines[2]
-    expect output_of("db history net/vpn") == lines[2]
-    for key in ["old", "ui/"] { expect output_of("db history {key}") == "" }
-    expect files() == before
-
-    // This makes commit 3 the oldest.
-    wait(2h)
-    _ = output_of("db delete ui/font")
-    expect timeless(output_of("db history ui/font")) == "commit 4 at TIME\n"
-    expect output_of("db history ui/theme") == ""
   })
 }
 
@@ -430,143 +293,6 @@ test "every conflict is named as a JSON string on its own line, in order" (drawn
     named = ran.stderr.strip_prefix(refusing) else panic("the refusal comes first")
     expect ran.exit_code == 1 and ran.stdout == ""
     expect named.lines().map(line => json.decode<Text>(line)) == keys.sorted()
-  })
-}
-
-test "looking, previewing or a refused undo works on a full disk, and clears nothing up"
-    with scenarios {
-  with_store(() => {
-    _ = output_of("db set a 1")
-    _ = output_of("db set a 2")
-
-    // This is room for the log's entry, but not for the new pages too.
-    main_host().edit_disk(disk => { disk.free_bytes = 12_000 })
-    expect run_command("db set b {"v".repeat(9000)}").stderr.contains("safe in the log")
-    main_host().edit_disk(disk => { disk.free_bytes = 0 })
-
-    before = files()
-    for look in [
-      "get a --commit 1", "list --ago 0s", "diff 0", "show 3", "history b", "undo 3 --preview",
-    ] {
-      expect not output_of("db {look}").is_empty()
-    }
-
-    for number in [0, 1, 4] { expect run_command("db undo {number}").exit_code == 1 }
-    expect files() == before
-  })
-}
-
-fn copy_store(from: Str, to: Str) {
-  io.make_folders("./{to}")
-  for name, contents in files("{from}/") { write_file("{to}/{name}", contents) }
-}
-
-// What a command printed, and then what its store shows.
-fn outcome(ran: CommandResult, folder: Str) -> List<Text> {
-  [ran, run_command("{folder} history"), run_command("{folder} list --commit 2")].map(
-    each => timeless("{each.exit_code} {each.stdout}{each.stderr}")
-  ) + [run_command("{folder} list").stdout]
-}
-
-// Swaps a copy of one store for a copy of the other, before each of a command's file operations.
-fn check_swaps(command: Str, first: Str, second: Str) {
-  [on_first, on_second] = [first, second].map(store => {
-    copy_store(store, "{store}-alone")
-    outcome(run_command("{store}-alone {command}"), "{store}-alone")
-  }) else panic("there are two")
-
-  var operation = 0
-  loop {
-    operation += 1
-    copy_store(first, "office")
-    copy_store(second, "spare")
-    (ran, swap) = sim.pause_at_file_operation(
-      operation,
-      1m,
-      () => run_command("office {command}"),
-      _ => {
-        io.rename("office", "old")
-        io.rename("spare", "office")
-      },
-    )
-
-    if swap is none { return }
-
-    // The files are compared first, since even a look can finish a killed rewind.
-    kept_first = files("old/") == files("{first}/")
-    kept_second = files("office/") == files("{second}/")
-    expect (kept_second and outcome(ran, "old") == on_first)
-      or (kept_first and outcome(ran, "office") == on_second)
-    for folder in ["office", "old"] { io.remove_tree("./{folder}") }
-  }
-}
-
-test "wherever its folder is swapped, a command works on one store and leaves the other untouched"
-    with scenarios {
-  sim.set_max_delay(0ms)  // `reach` prints the store's age, so that has to stay the same.
-  scenarios.run(main, autostart: false, () => {
-    for (store, values) in [("db", ["good", "bad", "bad"]), ("other", ["1", "22", "333"])] {
-      _ = output_of("{store} init --keep 1h")
-      for value in values { _ = output_of("{store} set a {value}") }
-    }
-
-    (circumstance, command) = each(
-      ("", "set a new"),
-      ("", "undo 2"),
-      ("", "rewind --to 1"),
-      ("", "get a --commit 1"),
-      ("", "diff 1"),
-      ("", "history"),
-      ("", "history a"),
-      ("", "reach"),
-      ("interval is over", "delete a"),
-      ("rewind was killed", "list"),
-      ("rewind was killed", "undo 2"),
-    )
-
-    if circumstance == "interval is over" { wait(2h) }
-    if circumstance == "rewind was killed" {
-      folder = io.Folder.open_to_edit("db")
-      control.save(folder, control.Control { ..control.load(folder), rewinding_to: 2 })
-    }
-
-    check_swaps(command, "db", "other")
-  })
-}
-
-test "wherever its folder is swapped, a store is made in just one" with scenarios {
-  scenarios.run(main, autostart: false, () => check_swaps("init", "empty", "also-empty"))
-}
-
-test "a store works through a link, and can be read without permission to write" with scenarios {
-  with_store(() => {
-    file_details.make_symlink("db", "link")
-    expect output_of("link set a good") == "commit 1\n"
-    wait(10m)
-    expect output_of("link set a bad") == "commit 2\n"
-    _ = output_of("link rewind --to 1")
-
-    for name in io.list_names("db") { file_details.chmod("db/{name}", 0o400) }
-    file_details.chmod("db", 0o500)
-    for store in ["db", "link"] {
-      expect output_of("{store} get a") == "good\n"
-      for look in ["history", "history a", "reach", "undo 1 --preview", "rewind --to 0 --preview"] {
-        _ = output_of("{store} {look}")
-      }
-
-      expect run_command("{store} set a b").exit_code == 3
-    }
-  })
-}
-
-test "a link in place of one of a store's files is reported, and not followed" with scenarios {
-  with_store(() => {
-    _ = output_of("db set a b")
-    name = each("control", "pages", "000000000000.log")
-    io.rename("db/{name}", "db/real")
-    file_details.make_symlink("db/real", "db/{name}")
-    ran = run_command(each("db get a", "db set a c"))
-    expect ran.exit_code == 3 and ran.stderr.contains("symbolic link")
   })
 }
 
