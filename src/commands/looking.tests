@@ -26,6 +26,22 @@ test "get and list answer as they would after a rewind, and change no file" with
   })
 }
 
+test "a deleted key is still in the past, even with a value that looks like an option"
+    with scenarios {
+  with_store(() => {
+    expect output_of("db set -- ui/flags -h") == "commit 1\n"
+    expect output_of("db delete ui/flags -m 'not needed'") == "commit 2\n"
+    expect run_command("db get ui/flags") == complaint(1, "there's no such key")
+    expect output_of("db get ui/flags --commit 1") == "-h\n"
+    expect output_of("db diff 2 1") == object_of([`"ui/flags": {"from": null, "to": "-h"}`])
+    expect output_of("db history ui/") == ""
+    expect run_command("db show 0") == complaint(
+      1,
+      "that's the oldest retained commit, so there's no earlier one to compare it with",
+    )
+  })
+}
+
 test "get and list refuse the targets that a rewind does" with scenarios {
   with_store("--keep 65m", () => {
     roll_out()
