@@ -7,17 +7,18 @@ fn here() -> io.Folder { io.Folder.open_to_edit(".") }
 
 fn filled(byte: Int) -> Page { List.filled(page_size, u8(byte)) }
 
-fn numbered(number: CommitNumber, page_count: u32) -> Commit {
+fn numbered_commit(number: CommitNumber, page_count: u32) -> Commit {
   Commit { number, time: Moment.epoch(), page_count, note: "" }
 }
 
 // Page 0 exists at commit 4. Commits 5 and 6 fill pages 0 and 1 with their own numbers.
 fn two_commits() -> History {
-  var pages = PageFile(io.open_to_write("pages")), interval = History { base: numbered(4, 1) }
+  var pages = PageFile(io.open_to_write("pages"))
+  var interval = History { base: numbered_commit(4, 1) }
   pages.stage(Map.of_pairs([(u32(0), filled(4))]))
   for number in 5..=6 {
     changed: Pages = Map.of_pairs([(u32(0), filled(number)), (1, filled(number))])
-    interval.entries.push(append(here(), interval, numbered(number, 2), pages, changed))
+    interval.entries.push(append(here(), interval, numbered_commit(number, 2), pages, changed))
     pages.stage(changed)
   }
 
@@ -63,13 +64,14 @@ test "commits that a rewind discarded aren't a tail" {
 }
 
 test "a replay stops at a step that gives the wrong page, even if a later one would hide that" {
-  var pages = PageFile(io.open_to_write("pages")), interval = History { base: numbered(4, 1) }
+  var pages = PageFile(io.open_to_write("pages"))
+  var interval = History { base: numbered_commit(4, 1) }
   var marked = filled(5)
   marked[0] = 9
   pages.stage(Map.of_pairs([(u32(0), filled(4))]))
   for index, page in [filled(5), marked, filled(7)] {
     changed: Pages = Map.of_pairs([(u32(0), page)])
-    interval.entries.push(append(here(), interval, numbered(5 + index, 1), pages, changed))
+    interval.entries.push(append(here(), interval, numbered_commit(5 + index, 1), pages, changed))
     pages.stage(changed)
   }
 
@@ -101,7 +103,7 @@ test "nothing is added to a log that doesn't end where its interval does" {
   expect append(
     here(),
     interval,
-    numbered(7, 2),
+    numbered_commit(7, 2),
     PageFile(io.open("pages")),
     Map(),
   ) fails io.Error { reason: :changed, .. }
