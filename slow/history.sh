@@ -2,6 +2,7 @@
 # Times a key's history over 10,000 small commits, among a million records and a long value.
 # Run it in an empty folder, with the built program's path in PROGRAM. Arguments go to `init`.
 set -eu
+. "$(dirname "$0")/../test/helpers.sh"
 
 "$PROGRAM" db init "$@"
 awk 'BEGIN {
@@ -17,8 +18,7 @@ for i in $(seq 5000); do
   "$PROGRAM" db set busy "$i"
 done > /dev/null
 
-for expected in "busy 5000" "long 1" "setting199/new 1" "missing 0"; do
-  key=${expected% *}
-  timeout 5 "$PROGRAM" db history "$key" > lines
-  [ "$key $(($(wc -l < lines)))" = "$expected" ] || { echo "wrong history for $key"; exit 1; }
-done
+expect_quick_history busy 5000
+expect_quick_history long 1
+expect_quick_history setting199/new 1
+expect_quick_history missing 0

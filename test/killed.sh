@@ -1,14 +1,7 @@
 #!/bin/sh
 # Spoils a million records, kills the built program as it rewinds them, and reads them back.
 set -eu
-
-rollout() {
-  awk -v count="$1" -v word="$2" 'BEGIN {
-    printf "{"
-    for (i = 0; i < count; i++) printf "%s\"app%d/setting%d\": \"%s %d\"\n", i ? "," : "", i / 50, i, word, i
-    print "}"
-  }' | "$PROGRAM" db apply - -m "$2"
-}
+. "$(dirname "$0")/helpers.sh"
 
 "$PROGRAM" db init --interval-commits 2
 rollout 1000000 first

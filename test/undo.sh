@@ -2,18 +2,7 @@
 # Finds and undoes a small rollout among a million records, and then one that changed them all, first
 # for one group and then for the rest.
 set -eu
-
-rollout() {
-  awk -v count="$1" -v word="$2" 'BEGIN {
-    printf "{"
-    for (i = 0; i < count; i++) printf "%s\"app%d/setting%d\": \"%s %d\"\n", i ? "," : "", i / 50, i, word, i
-    print "}"
-  }' | "$PROGRAM" db apply - -m "$2"
-}
-
-expect_same() {
-  [ "$1" = "$2" ] || { echo "expected '$2', but got '$1'"; exit 1; }
-}
+. "$(dirname "$0")/helpers.sh"
 
 key=app0/setting7
 "$PROGRAM" db init

@@ -2,6 +2,7 @@
 # Times keys' histories beside a 10 MB value, over 1,000 commits in which another key comes and goes.
 # Arguments give another number of commits, and another key.
 set -eu
+. "$(dirname "$0")/helpers.sh"
 
 pairs=$((${1:-1000} / 2))
 busy=${2:-agent/busy}
@@ -19,8 +20,7 @@ for _ in $(seq $pairs); do
   "$PROGRAM" db delete "$busy"
 done > /dev/null
 
-for expected in "ui/wallpaper 1" "vpn/name 0" "ui/theme 1" "$busy $((2 * pairs))"; do
-  key=${expected% *}
-  timeout 5 "$PROGRAM" db history "$key" > lines || { echo "no history of $key in time"; exit 1; }
-  [ "$key $(($(wc -l < lines)))" = "$expected" ] || { echo "wrong history for $key"; exit 1; }
-done
+expect_quick_history ui/wallpaper 1
+expect_quick_history vpn/name 0
+expect_quick_history ui/theme 1
+expect_quick_history "$busy" $((2 * pairs))
