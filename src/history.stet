@@ -7,8 +7,11 @@ pub type CommitNumber = Size
 
 pub data Commit { number: CommitNumber, time: Moment, page_count: PageNumber, note: Text }
 
-// Some bytes in a log. A log is known by the commit that its interval starts from.
-pub data Extent { log: CommitNumber, at: Size, size: Size, checksum: u32 }
+// A log is known by the number of the commit that its interval starts from.
+pub type LogNumber = CommitNumber
+
+// Some bytes in a log.
+pub data Extent { log: LogNumber, at: Size, size: Size, checksum: u32 }
 
 // What a commit saved of the version of a page that it replaced.
 pub type Earlier =
@@ -36,6 +39,9 @@ pub fn History.commit_at(self, position: Size) -> read Commit {
 }
 
 pub fn History.latest(self) -> read Commit { @commit_at(@entries.size) }
+
+// The log of the first interval.
+pub fn History.log(self) -> LogNumber { @base.number }
 
 pub fn History.end_at(self, position: Size) -> Size {
   if position == 0 { 0 } else { @entries[position - 1].end }

@@ -10,7 +10,7 @@ part meaning
 import bytes { Bytes }
 import io
 import ./damage { Damaged, checksum }
-import ./history { Commit, CommitNumber, Earlier, Entry, Extent, History, PageChange }
+import ./history { Commit, CommitNumber, Earlier, Entry, Extent, History, LogNumber, PageChange }
 import ./page {
   Page, PageNumber, Patch, Version, blank_page, page_in, patched, patches_between, patches_give,
 }
@@ -23,16 +23,16 @@ data Redo { patches: List<Patch>, checksum: u32 }
 
 Redo is Bytes { is_saved = true }
 
-pub fn file_name(log: CommitNumber) -> Text { "{log.zero_pad(12)}.log" }
+pub fn file_name(log: LogNumber) -> Text { "{log.zero_pad(12)}.log" }
 
-fn log_named(name: Str) -> CommitNumber? {
-  log = try CommitNumber.of(try name.trim_suffix(".log").to_int())
+fn log_named(name: Str) -> LogNumber? {
+  log = try LogNumber.of(try name.trim_suffix(".log").to_int())
   if name == file_name(log) { log } else { none }
 }
 
 // Makes an empty log. It's going to hold pages, so it gets the page file's permissions and owner.
-pub fn create(folder: io.Folder, log: Str, pages: Str) {
-  folder.create_new(log, replacing: pages).sync()
+pub fn create(folder: io.Folder, log: LogNumber, pages: Str) {
+  folder.create_new(file_name(log), replacing: pages).sync()
   folder.sync()
 }
 
@@ -53,11 +53,11 @@ pub fn append(
   }
 
   (entry, encoded) = encode_entry(interval, commit, before, after)
-  var log = folder.open_appender(file_name(interval.base.number))
-  if log.size != interval.end() { fail log.file.error(:changed) }
+  var appender = folder.open_appender(file_name(interval.log()))
+  if appender.size != interval.end() { fail appender.file.error(:changed) }
 
-  log.add(encoded)
-  log.sync()
+  appender.add(encoded)
+  appender.sync()
   entry
 }
 
@@ -79,10 +79,10 @@ fn encode_entry(
 
   claim if succeeds { is_true_entry(result.0, result.1, interval, after) }
 
-  var out = Encoder { log: interval.base.number, start: interval.end() }
+  var out = Encoder { log: interval.log(), start: interval.end() }
   var entry = Entry { commit, pages: Map() }
   for number, page in after {
-    invariant out.log == interval.base.number and out.start == interval.end()
+    invariant out.log == interval.log() and out.start == interval.end()
     invariant every done: PageNumber {
       entry.pages.has(done) == (after.has(done) and not _rest.has(done))
     }
@@ -119,11 +119,7 @@ fn encode_entry(
   (entry, out.finish(index))
 }
 
-type Encoder {
-  log: CommitNumber,
-  start: Size,
-  encoded: List<u8> = List.filled(locator_size, u8(0)),
-}
+type Encoder { log: LogNumber, start: Size, encoded: List<u8> = List.filled(locator_size, u8(0)) }
   claim @encoded.size >= locator_size
 
 spec fn Encoder.is_in(self, logged: Contents) -> Bool {
@@ -149,16 +145,18 @@ fn Encoder.finish(take self, index: Extent) -> List<u8> {
   take @encoded
 }
 
+pub fn sync(folder: io.Folder, log: LogNumber) { folder.sync(file_name(log)) }
+
 // Removes a torn or discarded end from a log, if it has one. It syncs even if there's none, since
 // a failed commit may have been cut off only in memory, and a power cut would bring it back.
-pub fn cut(folder: io.Folder, log: Str, size: Size) {
-  file = folder.open_to_write(log, create: false)
+pub fn cut(folder: io.Folder, log: LogNumber, size: Size) {
+  file = folder.open_to_write(file_name(log), create: false)
   if file.size() > size { file.resize(size) }
   file.sync()
 }
 
 // A log that a power cut brings back is only removed again, so this needn't be durable.
-pub fn remove_all_but(folder: io.Folder, kept: Set<CommitNumber>) {
+pub fn remove_all_but(folder: io.Folder, kept: Set<LogNumber>) {
   for name in folder.list_names() {
     if log_named(name) is some(log) and not kept.has(log) {
       folder.remove(file_name(log), durable: false)
@@ -168,17 +166,19 @@ pub fn remove_all_but(folder: io.Folder, kept: Set<CommitNumber>) {
 
 // Replaces a log with a copy of its first bytes. If a writer died just after a failed sync, its
 // entry reads back though it isn't on the disk, and no later sync would save it.
-pub fn rewrite(folder: io.Folder, log: Str, size: Size) {
-  claim if succeeds { io.Folder.save_with(path: log, durable: true) returned _ }
+pub fn rewrite(folder: io.Folder, log: LogNumber, size: Size) {
+  claim if succeeds {
+    io.Folder.save_with(path: file_name(log), durable: true) returned _
+  }
 
-  file = folder.open(log)
-  folder.save_with(log, add => file.read_with(max_bytes: size, piece => add(piece)))
+  file = folder.open(file_name(log))
+  folder.save_with(file_name(log), add => file.read_with(max_bytes: size, piece => add(piece)))
 }
 
 // One log, open for reading.
-type LogFile { log: CommitNumber, file: io.File, size: Size }
+type LogFile { log: LogNumber, file: io.File, size: Size }
 
-fn LogFile.open(folder: io.Folder, log: CommitNumber) -> LogFile {
+fn LogFile.open(folder: io.Folder, log: LogNumber) -> LogFile {
   file = folder.open(file_name(log))
   LogFile { log, size: file.size(), file }
 }
@@ -212,32 +212,40 @@ fn LogFile.has_body_of(self, entry: Entry) -> Bool {
   true
 }
 
-// Reads an interval as far as a commit that's known to be in it.
-pub fn read_interval(folder: io.Folder, base: Commit, through: CommitNumber) -> History {
-  claim if succeeds { result.base == base and result.latest().number == through }
+pub fn size_of(folder: io.Folder, log: LogNumber) -> Size { LogFile.open(folder, log).size }
 
-  log = LogFile.open(folder, base.number)
-  var interval = History { base }
-  while interval.latest().number != through {
-    offset = interval.end()
-    interval.entries.push(log.entry_at(offset) else fail Damaged { file: log.file.name, offset })
+// Reads a log as far as a commit that's known to be in it, or to be the one that it starts from.
+pub fn read_entries(folder: io.Folder, log: LogNumber, through: CommitNumber) -> List<Entry> {
+  claim if succeeds { (result.last()?.commit.number else log) == through }
+
+  file = LogFile.open(folder, log)
+  var entries = List<Entry>()
+  while (entries.last()?.commit.number else log) != through {
+    offset = entries.last()?.end else 0
+    entries.push(file.entry_at(offset) else fail damage_in(folder, log, offset))
   }
 
-  interval
+  entries
+}
+
+// Whether a log may have anything from the offset `start` on, going by its size. A link in its
+// place has a size of its own, so that counts too, and `read_tail` then refuses to follow it.
+pub fn may_have_tail(folder: io.Folder, log: LogNumber, start: Size) -> Bool {
+  folder.stat(file_name(log)) is some(found) and (found.size > start or found.kind is :link)
 }
 
 // Reads the whole commits that a crash left from the offset `start` on. It stops at a torn one, and
 // at one that a rewind discarded, which has a number below `next_number`.
 pub fn read_tail(
   folder: io.Folder,
-  base: Commit,
+  log: LogNumber,
   start: Size,
   next_number: CommitNumber,
 ) -> List<Entry> {
-  log = LogFile.open(folder, base.number)
+  file = LogFile.open(folder, log)
   var tail = List<Entry>(), offset = start
-  while log.entry_at(offset) is some(entry) {
-    if entry.commit.number != next_number + tail.size or not log.has_body_of(entry) { break }
+  while file.entry_at(offset) is some(entry) {
+    if entry.commit.number != next_number + tail.size or not file.has_body_of(entry) { break }
     offset = entry.end
     tail.push(entry)
   }
@@ -295,6 +303,10 @@ fn read(folder: io.Folder, extent: Extent) -> List<u8> {
   LogFile.open(folder, extent.log).read(extent) else fail damage_at(folder, extent)
 }
 
+pub fn damage_in(folder: io.Folder, log: LogNumber, offset: Size) -> Damaged {
+  Damaged { file: folder.name_of(file_name(log)), offset }
+}
+
 fn damage_at(folder: io.Folder, extent: Extent) -> Damaged {
-  Damaged { file: folder.name_of(file_name(extent.log)), offset: extent.at }
+  damage_in(folder, extent.log, extent.at)
 }

@@ -27,8 +27,8 @@ fn two_commits() -> History {
 
 test "an interval reads back as it was written" {
   interval = two_commits()
-  expect read_interval(here(), interval.base, 6) == interval
-  expect read_interval(here(), interval.base, 7) fails Damaged { .. }
+  expect read_entries(here(), interval.log(), 6) == interval.entries
+  expect read_entries(here(), interval.log(), 7) fails Damaged { .. }
 }
 
 test "only the first change to a page that existed saves an image" {
@@ -44,23 +44,23 @@ test "only the first change to a page that existed saves an image" {
 
 test "a commit that's torn in its locator, body or index is left out of the tail" {
   interval = two_commits()
-  expect read_tail(here(), interval.base, 0, 5) == interval.entries
+  expect read_tail(here(), interval.log(), 0, 5) == interval.entries
 
   file = here().open_to_write(file_name(4))
   at = each(interval.end_at(1), interval.end_at(1) + 100, interval.end() - 1)
   if each(true, false) { file.resize(at) } else { file.write_at(at, "?") }
-  expect read_tail(here(), interval.base, 0, 5) == interval.entries[..1]
+  expect read_tail(here(), interval.log(), 0, 5) == interval.entries[..1]
 }
 
 test "a torn image takes its commit and all later ones out of the tail" {
   interval = two_commits()
   :image(image) = interval.entries[0].pages[0].earlier else panic("page 0 existed")
   here().open_to_write(file_name(4)).write_at(image.at, "?")
-  expect read_tail(here(), interval.base, 0, 5).is_empty()
+  expect read_tail(here(), interval.log(), 0, 5).is_empty()
 }
 
 test "commits that a rewind discarded aren't a tail" {
-  expect read_tail(here(), two_commits().base, 0, 7).is_empty()
+  expect read_tail(here(), two_commits().log(), 0, 7).is_empty()
 }
 
 test "a replay stops at a step that gives the wrong page, even if a later one would hide that" {

@@ -2,7 +2,7 @@
 part of logs
 
 // The bytes of each log.
-pub type Contents = Map<CommitNumber, List<u8>>
+pub type Contents = Map<LogNumber, List<u8>>
 
 // Whether every read of these logs has agreed with `logged`.
 pub spec fn hold(folder: io.Folder, logged: Contents) -> Bool {
@@ -16,7 +16,7 @@ spec fn bytes_at(logged: Contents, extent: Extent) -> [u8]? {
 }
 
 // Whether a log has the bytes that were encoded for an entry at `start`, apart from its locator.
-spec fn has_encoded(logged: Contents, log: CommitNumber, start: Size, encoded: [u8]) -> Bool {
+spec fn has_encoded(logged: Contents, log: LogNumber, start: Size, encoded: [u8]) -> Bool {
   logged.get(log) is some(contents)
     and start + encoded.size <= contents.size
     and every at in locator_size..encoded.size { contents[start + at] == encoded[at] }
@@ -60,7 +60,7 @@ spec fn is_true_entry(entry: Entry, encoded: [u8], interval: History, changed: P
   every logged: Contents {
     every before: Version {
       every after: Version {
-        if has_encoded(logged, interval.base.number, interval.end(), encoded)
+        if has_encoded(logged, interval.log(), interval.end(), encoded)
             and page_file.holds(before)
             and interval.latest().page_count == before.size <= after.size
             and page_file.overwriting_gives(before, changed, after) {

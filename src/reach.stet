@@ -9,7 +9,7 @@ pub fn Store.reach(self) -> Reach {
     oldest: @oldest(),
     latest: @latest,
     intervals: @control.bases.size,
-    log_bytes: @control.bases.sum(base => Int(@folder.open(logs.file_name(base.number)).size())),
+    log_bytes: @control.bases.sum(base => Int(logs.size_of(@folder, base.number))),
     policy: @control.policy,
   }
 }
@@ -19,12 +19,12 @@ fn Store.oldest(self) -> read Commit { @control.bases[0] }
 // Every commit that a rewind can reach, oldest first.
 pub fn Store.commits(self) -> List<Commit> {
   // This tells whether a failed commit was made, so a power cut mustn't bring back one that wasn't.
-  @folder.sync(@newest_log())
+  logs.sync(@folder, @newest_log())
 
   var commits: List<Commit> = [@oldest()]
   for index, base in @control.bases {
     through = @control.bases.get(index + 1)?.number else @latest.number
-    commits.append(logs.read_interval(@folder, base, through).entries.map(entry => entry.commit))
+    commits.append(logs.read_entries(@folder, base.number, through).map(entry => entry.commit))
   }
 
   commits

@@ -46,7 +46,7 @@ fn Route.work(self) -> Work {
 // that has been read from the logs.
 spec fn Store.retains(self, retained: [History]) -> Bool {
   retained.size == @control.bases.size
-    and every logs.read_interval(_, base, through) returned interval {
+    and every Store.read_interval(_, base, through) returned interval {
       every index in 0..retained.size {
         last = @control.bases.get(index + 1) else @latest
         if base == @control.bases[index] and through == last.number {
@@ -286,7 +286,7 @@ fn Store.route_to(self, target: Target) -> Route? {
       if @retains(retained) { identical(later.reversed(), retained[index..]) }
     }
 
-    var interval = logs.read_interval(@folder, base, through)
+    var interval = @read_interval(base, through)
     if interval.position_of(target) is some(position) {
       spec found = interval.commit_at(position)
       prove every retained: List<History> {

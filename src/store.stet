@@ -7,7 +7,7 @@ import io
 import ./control { Control }
 import ./damage { Damaged }
 import ./draft { Draft }
-import ./history { Commit, CommitNumber, Entry, History, Target }
+import ./history { Commit, CommitNumber, Entry, History, LogNumber, Target }
 import ./logs { Contents }
 import ./node { Record }
 import ./page { PageNumber, Version, blank_page, page_in }
@@ -90,15 +90,13 @@ fn load(take folder: io.Folder, access: Access) -> Store {
   pages = PageFile(open_pages(folder, access))
   var store = Store { folder, lock, latest: saved.checkpoint, control: saved, pages }
 
-  // A link's own size can't rule out a tail.
-  if store.folder.stat(store.newest_log()) is some(log)
-      and (log.size > store.control.log_size or log.kind is :link) {
+  if logs.may_have_tail(store.folder, store.newest_log(), store.control.log_size) {
     store.recover_tail()
   }
 
   // A checkpoint only begins once its commits are durable, so these weren't lost by a torn write.
   if store.control.checkpointing_to is some(written) and store.latest.number < written {
-    fail Damaged { file: store.folder.name_of(store.newest_log()), offset: store.control.log_size }
+    fail logs.damage_in(store.folder, store.newest_log(), store.control.log_size)
   }
 
   store
@@ -119,10 +117,15 @@ fn open_pages(folder: io.Folder, access: Access) -> io.File {
   }
 }
 
-fn Store.newest_log(self) -> Text { logs.file_name(@control.newest_base().number) }
+fn Store.newest_log(self) -> LogNumber { @control.newest_base().number }
 
-fn Store.newest_interval(self) -> History {
-  logs.read_interval(@folder, @control.newest_base(), @latest.number)
+fn Store.newest_interval(self) -> History { @read_interval(@control.newest_base(), @latest.number) }
+
+// Reads the interval that starts from `base`, as far as a commit that's known to be in it.
+fn Store.read_interval(self, base: Commit, through: CommitNumber) -> History {
+  claim if succeeds { result.base == base and result.latest().number == through }
+
+  History { base, entries: logs.read_entries(@folder, base.number, through) }
 }
 
 // Takes in the commits after the checkpoint, whose pages may be missing or torn. They're only
@@ -131,13 +134,14 @@ fn Store.recover_tail(edit self) {
   // A commit is only taken in once its log, and the name of the control file that lists that log,
   // are synced. Otherwise a power cut could take back what we show.
   claim if @latest != old @latest {
-    io.Folder.sync(path: @newest_log()) returned _ and io.Folder.sync(path: "") returned _
+    io.Folder.sync(path: logs.file_name(@newest_log())) returned _
+      and io.Folder.sync(path: "") returned _
   }
 
   // What it stages brings the pages from the checkpoint, or any later commit, to the tail's end.
   claim before PageFile.stage(_, staged) {
     last Store.rebuild(_, whole, since, target) returned pages
-      and last logs.read_interval returned known
+      and last Store.read_interval returned known
       and last logs.read_tail returned added
       and identical(staged, pages)
       and since == known.entries.size
@@ -146,10 +150,10 @@ fn Store.recover_tail(edit self) {
   }
 
   // Only a tail needs the rest of the log, so without one, damage there doesn't stop a read.
-  tail = logs.read_tail(@folder, @control.newest_base(), @control.log_size, @control.next_number)
+  tail = logs.read_tail(@folder, @newest_log(), @control.log_size, @control.next_number)
   if tail.is_empty() { return }
 
-  @folder.sync(@newest_log())
+  logs.sync(@folder, @newest_log())
   @folder.sync()
   var interval = @newest_interval()
   checkpointed = interval.entries.size

@@ -11,7 +11,7 @@ with Fs, Disk, FileInfo, FileControl = FakeDisk.new()
 
 fn db() -> io.Folder { io.Folder.open_to_edit("db") }
 
-fn log_path(log: CommitNumber) -> Path { "db/{logs.file_name(log)}" }
+fn log_path(log: LogNumber) -> Path { "db/{logs.file_name(log)}" }
 
 fn minute(number: Int) -> Moment { Moment.epoch() + 1m * number }
 
@@ -77,7 +77,7 @@ fn commit_without_sync(changes: Changes) -> io.File {
   start = writer.interval.end()
   _ = writer.commit(changes, writer.store.latest.time)
 
-  log = db().open_to_write(writer.store.newest_log())
+  log = io.open_to_write(log_path(writer.store.newest_log()))
   written = log.read_all()
   log.resize(start)
   log.sync()
@@ -186,8 +186,8 @@ test "a store is never made over other files, even a store that has lost its con
   expect new_writer() fails Refusal.folder_in_use
 }
 
-fn image_count(interval: History) -> Int {
-  interval.entries.sum(entry => entry.pages.count((_, change) => change.earlier is :image(_)))
+fn image_count(entries: [Entry]) -> Int {
+  entries.sum(entry => entry.pages.count((_, change) => change.earlier is :image(_)))
 }
 
 test "a page that changes at every commit has one image in each interval" {
@@ -198,7 +198,7 @@ test "a page that changes at every commit has one image in each interval" {
   expect bases.map(base => Int(base.number)) == [0, 5, 10]
 
   // The page is new in the first interval, so it has no earlier image there.
-  expect bases.map(base => image_count(logs.read_interval(db(), base, base.number + 5)))
+  expect bases.map(base => image_count(logs.read_entries(db(), base.number, base.number + 5)))
     == [0, 1, 1]
 }
 
@@ -389,7 +389,7 @@ test "a rewind can follow commits that have had no checkpoint" {
 
 test "a rewind leaves nothing of the discarded commits in the logs" {
   three_intervals()
-  end = logs.read_interval(db(), control.load(db()).bases[1], 2).end()
+  end = logs.read_entries(db(), 1, 2)[0].end
   _ = rewind_to(2)
   expect io.list_names("db").join(" ") == "000000000000.log 000000000001.log control pages"
 
@@ -495,7 +495,7 @@ test "however the clock jumps, a rewind keeps just the commits up to its time, u
 
 test "a damaged image, redo or index stops a rewind before it writes" {
   three_intervals()
-  entry = logs.read_interval(db(), control.load(db()).bases[1], 2).entries[0]
+  entry = logs.read_entries(db(), 1, 2)[0]
   :image(image) = entry.pages[2].earlier else panic("page 2 is a leaf from commit 1")
   flip_byte(log_path(1), each(image.at, entry.pages[2].redo.at, entry.end - 1))
 

@@ -110,7 +110,7 @@ pub fn Writer.checkpoint(edit self) {
 // The checkpoint comes first, so that recovery never needs any log but the newest.
 fn Writer.start_log(edit self) {
   if @store.is_ahead_of_checkpoint() { @store.write_checkpoint(@interval.end()) }
-  logs.create(@store.folder, logs.file_name(@store.latest.number), pages_name)
+  logs.create(@store.folder, @store.latest.number, pages_name)
   @interval = History { base: @store.latest }
 }
 
@@ -182,7 +182,7 @@ fn Store.tidy(self) {
 fn Store.remove_unlisted_logs(self) {
   // No retained interval loses its log.
   claim before io.Folder.remove(_, removed, _) {
-    any log: CommitNumber {
+    any log: LogNumber {
       removed == logs.file_name(log) and @control.bases.all(base => base.number != log)
     }
   }
