@@ -26,13 +26,13 @@ pub fn Store.look_back(self, target: Target) -> Past {
 
   // The pages that it lays over the file make the store exactly as it was at that commit.
   claim if succeeds {
-    last Store.prepare_rewind returned (taken, _)
+    last Store.rebuild_past returned (taken, _)
       and result.commit == taken.target()
       and result.pages.page_count == result.commit.page_count
       and @is_rewound_by(taken, result.pages.written)
   }
 
-  (route, pages) = @prepare_rewind(target)
+  (route, pages) = @rebuild_past(target)
   Past { commit: route.target(), pages: Draft(@pages, route.target().page_count, pages) }
 }
 
@@ -73,7 +73,7 @@ fn Store.look_around(self, number: Int) -> (Past, Past) {
 pub fn Store.commits_changing(self, key: Str) -> List<Commit> {
   claim never uses files except [files.read]
 
-  (route, rewound) = @prepare_rewind(:commit(@oldest().number))
+  (route, rewound) = @rebuild_past(:commit(@oldest().number))
   var pages = Draft(@pages, route.target().page_count, rewound)
   var watch = tree.Watch(pages, key), found = List<Commit>()
   for entry in route.history.entries[route.position..] {

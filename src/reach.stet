@@ -13,19 +13,3 @@ pub fn Store.reach(self) -> Reach {
     policy: @control.policy,
   }
 }
-
-fn Store.oldest(self) -> read Commit { @control.bases[0] }
-
-// Every commit that a rewind can reach, oldest first.
-pub fn Store.commits(self) -> List<Commit> {
-  // This tells whether a failed commit was made, so a power cut mustn't bring back one that wasn't.
-  logs.sync(@folder, @newest_log())
-
-  var commits: List<Commit> = [@oldest()]
-  for index, base in @control.bases {
-    through = @control.bases.get(index + 1)?.number else @latest.number
-    commits.append(logs.read_entries(@folder, base.number, through).map(entry => entry.commit))
-  }
-
-  commits
-}

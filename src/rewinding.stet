@@ -6,9 +6,6 @@
 // 4. Make the target the latest commit in the control file, and only then cut the logs.
 part of store
 
-// The target was never made, has expired, or was discarded by a rewind.
-pub data OutOfReach { oldest: Commit, latest: Commit }
-
 // What a rewind does, or would do.
 pub data Work {
   target: Commit,
@@ -19,11 +16,6 @@ pub data Work {
   commits_replayed: Int,  // Only those that changed a page that's written.
   commits_discarded: Int,
 }
-
-// The starting interval's index, the history from there on, and the target's position in that.
-data Route { start: Size, history: History, position: Size } where position <= history.entries.size
-
-fn Route.target(self) -> read Commit { @history.commit_at(@position) }
 
 fn Route.recipes(self) -> Recipes { plan.recipes(@history, @position, @position) }
 
@@ -40,41 +32,6 @@ fn Route.work(self) -> Work {
     ),
     commits_discarded: @history.entries.size - @position,
   }
-}
-
-// Whether `retained` has an interval for each base in the control file, and agrees with every one
-// that has been read from the logs.
-spec fn Store.retains(self, retained: [History]) -> Bool {
-  retained.size == @control.bases.size
-    and every Store.read_interval(_, base, through) returned interval {
-      every index in 0..retained.size {
-        last = @control.bases.get(index + 1) else @latest
-        if base == @control.bases[index] and through == last.number {
-          identical(interval, retained[index])
-        }
-      }
-    }
-}
-
-// Whether the intervals are as a Writer leaves them, including those that haven't been read.
-spec fn Store.has_in_order(self, retained: [History]) -> Bool {
-  history.are_in_order(retained) and retained.map(interval => interval.base) == @control.bases
-}
-
-// Whether a route leaves out no commit from its starting interval to the latest.
-spec fn Store.is_whole(self, route: Route) -> Bool {
-  every retained: List<History> {
-    if @retains(retained) {
-      retained.get(route.start) is some(first)
-        and route.history.base == first.base
-        and identical(route.history.entries, retained[route.start..].flat_map(each => each.entries))
-    }
-  }
-}
-
-// Whether writing these pages takes the store back to exactly what it was at the route's target.
-spec fn Store.is_rewound_by(self, route: Route, pages: Pages) -> Bool {
-  @is_whole(route) and restores(@folder, pages, route.history, route.position, route.position)
 }
 
 // Does all of a rewind's reading, so it also finds any damage that would stop one.
@@ -98,7 +55,7 @@ pub fn Store.preview(self, target: Target) -> Work {
     }
   }
 
-  (route, _) = @prepare_rewind(target)
+  (route, _) = @rebuild_past(target)
   route.work()
 }
 
@@ -144,7 +101,7 @@ pub fn Writer.rewind(take self, target: Target) -> Work {
 
   // It succeeds only by writing them, unless that commit is already the latest.
   claim if succeeds {
-    last Store.prepare_rewind returned (taken, _)
+    last Store.rebuild_past returned (taken, _)
       and result.target == taken.target()
       and (taken.position == taken.history.entries.size
         or any Store.finish_rewind(_, finished, _) returned _ { identical(finished, taken) })
@@ -162,10 +119,10 @@ pub fn Writer.rewind(take self, target: Target) -> Work {
 
   // Nothing is written until the target has been found and every page has been rebuilt.
   claim never uses files except [files.read, Writer.carry_out]
-  claim before Writer.carry_out(_, _, _) { Store.prepare_rewind returned _ }
+  claim before Writer.carry_out(_, _, _) { Store.rebuild_past returned _ }
 
   @fail_if_in_doubt()
-  (route, pages) = @store.prepare_rewind(target)
+  (route, pages) = @store.rebuild_past(target)
   work = route.work()
   if work.commits_discarded > 0 { @carry_out(route, pages) }
   work
@@ -195,117 +152,11 @@ fn Store.resume_rewind(edit self, target: CommitNumber) {
   // The killed rewind may have left any page torn.
   claim PageFile.read never called
 
-  (route, pages) = @prepare_rewind(:commit(target)) catch OutOfReach(_) {
+  (route, pages) = @rebuild_past(:commit(target)) catch OutOfReach(_) {
     fail control.damage_in(@folder)  // It names a commit that the logs don't have.
   }
 
   @finish_rewind(route, pages)
-}
-
-fn Store.prepare_rewind(self, target: Target) -> (Route, Pages) {
-  claim if succeeds { @is_rewound_by(result.0, result.1) }
-
-  // Each page to write was changed by a commit after the target.
-  claim if succeeds {
-    every page, _ in result.1 {
-      result.0.history.entries[result.0.position..].any(entry => entry.pages.has(page))
-    }
-  }
-
-  claim every retained: List<History> {
-    if @retains(retained) and @has_in_order(retained) and target is :time(moment) {
-      (if succeeds {
-        history.divides_at(retained, result.0.target().number, moment)
-      })
-        and (if fails Refusal(:muddled_time) {
-          every last: Int { not history.divides_at(retained, last, moment) }
-        })
-    }
-  }
-
-  route = @route_to(target) else fail OutOfReach { oldest: @oldest(), latest: @latest }
-  if target is :time(moment) and @is_muddled(route, moment) { fail Refusal.muddled_time }
-
-  pages = @rebuild(route.history, route.position, route.position)
-  (route, pages)
-}
-
-// Whether a commit before the one that a time picked is dated after that time. When the clock goes
-// back, the commit before becomes a base, so there's no need to read the older logs.
-fn Store.is_muddled(self, route: Route, moment: Moment) -> Bool {
-  claim every retained: List<History> {
-    if @has_in_order(retained)
-        and Target.time(moment).last_fits_at(retained, route.start, route.position) {
-      if result {
-        every last: Int { not history.divides_at(retained, last, moment) }
-      } else {
-        history.divides_at(retained, retained[route.start].commit_at(route.position).number, moment)
-      }
-    }
-  }
-
-  @control.bases[..=route.start].any(base => base.time > moment)
-}
-
-// Searches from the newest interval back. So a commit that ends an interval is found as the base
-// of the next one, and needs no replay.
-fn Store.route_to(self, target: Target) -> Route? {
-  claim if succeeds and result is some(route) { target.accepts(route.target()) }
-  claim if succeeds and result is some(route) { @is_whole(route) }
-  claim every retained: List<History> {
-    if succeeds and @retains(retained) {
-      if result is some(route) {
-        target.named_in(retained) == route.target()
-      } else {
-        target.named_in(retained) is none
-      }
-    }
-  }
-
-  claim every retained: List<History> {
-    if succeeds and @retains(retained) and result is some(route) {
-      target.last_fits_at(retained, route.start, route.position)
-        and route.target() == retained[route.start].commit_at(route.position)
-    }
-  }
-
-  var later = List<History>(), through = @latest.number
-  for index, base in reverse @control.bases {
-    invariant through == (@control.bases.get(index) else @latest).number
-    invariant every retained: List<History> {
-      if @retains(retained) { target.named_in(retained[index..]) is none }
-    }
-
-    invariant every retained: List<History> {
-      if @retains(retained) {
-        every newer in retained[index..] { target.rejects_from(newer, 0) }
-      }
-    }
-
-    invariant every retained: List<History> {
-      if @retains(retained) { identical(later.reversed(), retained[index..]) }
-    }
-
-    var interval = @read_interval(base, through)
-    if interval.position_of(target) is some(position) {
-      spec found = interval.commit_at(position)
-      prove every retained: List<History> {
-        if @retains(retained) { target.named_in(retained) == found }
-      } by {
-        prove identical(interval, retained[index])
-        prove target.named_in(retained[index..]) == found
-        history.newer_intervals_win(target, retained, index)
-      }
-
-      interval.entries.append(later.reversed().flat_map(next => next.entries))
-      return Route { start: index, history: interval, position }
-    }
-
-    later.push(interval)
-    through = base.number
-  }
-
-  none
 }
 
 fn Store.finish_rewind(edit self, route: Route, take pages: Pages) {

@@ -1,6 +1,6 @@
 // The engine. A store is a folder with a control file, a file of pages and a log for each interval.
 // A Store reads one, and a Writer also changes it.
-part writing, rewinding, reach, looking, undoing
+part writing, choosing, rebuilding, rewinding, reach, looking, undoing
 
 import file_trees
 import io
@@ -160,75 +160,6 @@ fn Store.recover_tail(edit self) {
   interval.entries.append(tail)
   @pages.stage(@rebuild(interval, checkpointed, interval.entries.size))
   @latest = interval.latest()
-}
-
-// Whether writing these pages over the store as it was at `since`, or at any later position, makes
-// it exactly as it was at `target`. That supposes that the logs read back as they were written.
-spec fn restores(
-  folder: io.Folder,
-  pages: Pages,
-  history: History,
-  since: Size,
-  target: Size,
-) -> Bool {
-  every logged: Contents {
-    every versions: List<Version> {
-      if logs.hold(folder, logged) and plan.is_recorded(logged, history, versions) {
-        target < versions.size and every at in since..versions.size {
-          page_file.overwriting_gives(versions[at], pages, versions[target])
-        }
-      }
-    }
-  }
-}
-
-fn Store.rebuild(self, history: History, since: Size, target: Size) -> Pages {
-  claim if succeeds { restores(@folder, result, history, since, target) }
-
-  recipes = plan.recipes(history, since, target)
-  var pages = Pages()
-  for number, recipe in recipes {
-    invariant every done: PageNumber {
-      pages.has(done) == (recipes.has(done) and not _rest.has(done))
-    }
-
-    invariant every logged: Contents {
-      every versions: List<Version> {
-        if logs.hold(@folder, logged) and plan.is_recorded(logged, history, versions) {
-          every done, page in pages { versions[target].get(done) == page }
-        }
-      }
-    }
-
-    pages[number] = logs.rebuild_page(@folder, recipe.first, recipe.replay)
-    prove every logged: Contents {
-      every versions: List<Version> {
-        if logs.hold(@folder, logged) and plan.is_recorded(logged, history, versions) {
-          versions[target].get(number) == pages[number]
-        }
-      }
-    } by {
-      plan.recipe_is_exact(logged, history, versions, since, target, number)
-    }
-  }
-
-  prove every logged: Contents {
-    every versions: List<Version> {
-      every number: PageNumber {
-        if plan.is_recorded(logged, history, versions)
-            and number < versions[target].size
-            and not pages.has(number) {
-          every at in since..versions.size {
-            page_in(versions[at], number) == versions[target][number]
-          }
-        }
-      }
-    }
-  } by {
-    plan.recipe_is_exact(logged, history, versions, since, target, number)
-  }
-
-  pages
 }
 
 fn Store.draft(self) -> Draft { Draft(@pages, @latest.page_count) }
