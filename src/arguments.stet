@@ -64,9 +64,8 @@ pub Looking is cli.Cli { commit as "--commit COMMIT" }
 
 // Returns none for the records as they are today.
 pub fn Looking.target(self, now: Moment) -> Target? {
-  if @commit is some(number) { return :commit(number) }
-  if @ago is some(age) { return :time(now - age) }
-  :time(try @at)
+  if @commit is none and @at is none and @ago is none { return none }
+  target_of(@commit, @at, @ago, now)
 }
 
 pub data Rewinding {
@@ -80,6 +79,16 @@ pub data Rewinding {
 
 pub Rewinding is cli.Cli { to as "--to COMMIT" }
 
-pub fn Rewinding.target(self, now: Moment) -> Target {
-  Looking { commit: @to, at: @at, ago: @ago }.target(now) else panic("one of the three is given")
+pub fn Rewinding.target(self, now: Moment) -> Target { target_of(@to, @at, @ago, now) }
+
+fn target_of(commit: Int?, at: Moment?, ago: Age?, now: Moment) -> Target {
+  proved require commit is not none or at is not none or ago is not none
+  claim never panics
+
+  match (commit, at, ago) {
+    (some(number), _, _) => :commit(number)
+    (_, some(moment), _) => :time(moment)
+    (_, _, some(age)) => :time(now - age)
+    (none, none, none) => never
+  }
 }

@@ -56,6 +56,47 @@ spec fn Store.is_whole(self, route: Route) -> Bool {
   }
 }
 
+// Whether this is the last retained commit that fits the target. For a time, no commit up to this
+// one is dated after it, and every later one is.
+spec fn Store.picks(self, target: Target, chosen: Commit) -> Bool {
+  every retained: List<History> {
+    if @retains(retained) {
+      target.named_in(retained) == chosen
+        and if @has_in_order(retained) and target is :time(moment) {
+          history.divides_at(retained, chosen.number, moment)
+        }
+    }
+  }
+}
+
+// Whether no retained commit fits the target.
+spec fn Store.has_nothing_for(self, target: Target) -> Bool {
+  every retained: List<History> {
+    if @retains(retained) { target.named_in(retained) is none }
+  }
+}
+
+// Whether, for a time, no choice of commit would keep just the commits that are dated up to it.
+spec fn Store.cannot_divide_at(self, target: Target) -> Bool {
+  every retained: List<History> {
+    if @retains(retained) and @has_in_order(retained) and target is :time(moment) {
+      every last: Int { not history.divides_at(retained, last, moment) }
+    }
+  }
+}
+
+fn Store.choose(self, target: Target) -> Route {
+  // The rule: which commit it picks, and the only grounds for each refusal.
+  claim if succeeds { @picks(target, result.target()) }
+  claim if fails OutOfReach(_) { @has_nothing_for(target) }
+  claim if fails Refusal(:muddled_time) { @cannot_divide_at(target) }
+
+  route = @route_to(target) else fail OutOfReach { oldest: @oldest(), latest: @latest }
+  if target is :time(moment) and @is_muddled(route, moment) { fail Refusal.muddled_time }
+
+  route
+}
+
 // Whether a commit before the one that a time picked is dated after that time. When the clock goes
 // back, the commit before becomes a base, so there's no need to read the older logs.
 fn Store.is_muddled(self, route: Route, moment: Moment) -> Bool {

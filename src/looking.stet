@@ -7,22 +7,10 @@ pub type Past { pub readonly commit: Commit, pages: Draft }
 pub fn Store.look_back(self, target: Target) -> Past {
   claim never uses files except [files.read]
 
-  // It picks the same commit as a rewind, and refuses the same targets.
-  claim every retained: List<History> {
-    if @retains(retained) {
-      (if succeeds { target.named_in(retained) == result.commit })
-        and (if fails OutOfReach(_) { target.named_in(retained) is none })
-    }
-  }
-
-  claim every retained: List<History> {
-    if @retains(retained) and @has_in_order(retained) and target is :time(moment) {
-      (if succeeds { history.divides_at(retained, result.commit.number, moment) })
-        and (if fails Refusal(:muddled_time) {
-          every last: Int { not history.divides_at(retained, last, moment) }
-        })
-    }
-  }
+  // It keeps to the rule in choosing.stet.
+  claim if succeeds { @picks(target, result.commit) }
+  claim if fails OutOfReach(_) { @has_nothing_for(target) }
+  claim if fails Refusal(:muddled_time) { @cannot_divide_at(target) }
 
   // The pages that it lays over the file make the store exactly as it was at that commit.
   claim if succeeds {

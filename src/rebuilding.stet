@@ -26,6 +26,7 @@ spec fn Store.is_rewound_by(self, route: Route, pages: Pages) -> Bool {
   @is_whole(route) and restores(@folder, pages, route.history, route.position, route.position)
 }
 
+// Chooses a commit, and returns the pages that a rewind to it would write.
 fn Store.rebuild_past(self, target: Target) -> (Route, Pages) {
   claim if succeeds { @is_rewound_by(result.0, result.1) }
 
@@ -36,20 +37,7 @@ fn Store.rebuild_past(self, target: Target) -> (Route, Pages) {
     }
   }
 
-  claim every retained: List<History> {
-    if @retains(retained) and @has_in_order(retained) and target is :time(moment) {
-      (if succeeds {
-        history.divides_at(retained, result.0.target().number, moment)
-      })
-        and (if fails Refusal(:muddled_time) {
-          every last: Int { not history.divides_at(retained, last, moment) }
-        })
-    }
-  }
-
-  route = @route_to(target) else fail OutOfReach { oldest: @oldest(), latest: @latest }
-  if target is :time(moment) and @is_muddled(route, moment) { fail Refusal.muddled_time }
-
+  route = @choose(target)
   pages = @rebuild(route.history, route.position, route.position)
   (route, pages)
 }

@@ -38,22 +38,10 @@ fn Route.work(self) -> Work {
 pub fn Store.preview(self, target: Target) -> Work {
   claim never uses files except [files.read]
 
-  // It picks the same commit as a rewind, and refuses the same targets.
-  claim every retained: List<History> {
-    if @retains(retained) {
-      (if succeeds { target.named_in(retained) == result.target })
-        and (if fails OutOfReach(_) { target.named_in(retained) is none })
-    }
-  }
-
-  claim every retained: List<History> {
-    if @retains(retained) and @has_in_order(retained) and target is :time(moment) {
-      (if succeeds { history.divides_at(retained, result.target.number, moment) })
-        and (if fails Refusal(:muddled_time) {
-          every last: Int { not history.divides_at(retained, last, moment) }
-        })
-    }
-  }
+  // It keeps to the rule in choosing.stet.
+  claim if succeeds { @picks(target, result.target) }
+  claim if fails OutOfReach(_) { @has_nothing_for(target) }
+  claim if fails Refusal(:muddled_time) { @cannot_divide_at(target) }
 
   (route, _) = @rebuild_past(target)
   route.work()
@@ -75,26 +63,10 @@ pub fn Writer.rewind(take self, target: Target) -> Work {
   claim if succeeds { target.accepts(result.target) }
   claim if old @is_in_doubt { fails }
 
-  // It goes to the last retained commit that fits, and is out of reach only if there's none.
-  claim every retained: List<History> {
-    if (old @store).retains(retained) {
-      (if succeeds { target.named_in(retained) == result.target })
-        and (if fails OutOfReach(_) { target.named_in(retained) is none })
-    }
-  }
-
-  // It keeps no commit from after a time, and discards no other. It calls a time muddled only if
-  // no rewind could do that.
-  claim every retained: List<History> {
-    if (old @store).retains(retained)
-        and (old @store).has_in_order(retained)
-        and target is :time(moment) {
-      (if succeeds { history.divides_at(retained, result.target.number, moment) })
-        and (if fails Refusal(:muddled_time) {
-          every last: Int { not history.divides_at(retained, last, moment) }
-        })
-    }
-  }
+  // It keeps to the rule in choosing.stet.
+  claim if succeeds { (old @store).picks(target, result.target) }
+  claim if fails OutOfReach(_) { (old @store).has_nothing_for(target) }
+  claim if fails Refusal(:muddled_time) { (old @store).cannot_divide_at(target) }
 
   // The pages that it writes make the store exactly as it was at that commit.
   claim before Store.finish_rewind(_, taken, written) { (old @store).is_rewound_by(taken, written) }
