@@ -47,16 +47,6 @@ pub fn Store.preview(self, target: Target) -> Work {
   route.work()
 }
 
-// Trades this Store for a Writer, given a target that it has previewed. A Writer clears up after a
-// crash as it opens, so if another command got in between, the target is checked again before that.
-pub fn Store.reopen_to_rewind(take self, target: Target) -> Writer {
-  _ = take @lock
-  store = load(take @folder, :writing)
-  has_changed = store.control != @control or store.latest != @latest
-  if has_changed and not store.owes_rewind() { _ = store.preview(target) }
-  Writer.recover(store)
-}
-
 // Discards the commits after the target. It uses up the Writer, so that nothing can read through
 // it after a failure has left the pages half overwritten.
 pub fn Writer.rewind(take self, target: Target) -> Work {

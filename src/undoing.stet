@@ -40,40 +40,3 @@ pub fn Store.plan_undo(self, number: Int, keeps_later: Bool, prefix: Str = "") -
 
   planned
 }
-
-// Plans under the Writer's own lock, so that no other command can get in before the commit. A
-// Writer clears up after a crash as it opens, so any refusal has to come before that.
-pub fn Writer.open_to_undo(
-  path: Path,
-  number: Int,
-  keeps_later: Bool,
-  prefix: Str = "",
-) -> (Writer, Undo) {
-  // It takes one turn, as a writer, and the plan comes from that turn.
-  claim wait_for_turn.calls.size <= 1
-  claim before wait_for_turn(_, access) { access is :writing }
-  claim before Store.plan_undo(planner, _, _, _) {
-    wait_for_turn returned _ and not planner.owes_rewind()
-  }
-
-  claim if succeeds {
-    last Store.plan_undo(_, number, keeps_later, prefix) returned planned and planned == result.1
-  }
-
-  claim if succeeds {
-    result.1.reverts.all(revert => revert.key.starts_with(prefix))
-  }
-
-  // Once the store is open, nothing is written until the plan is made, but to finish a rewind.
-  claim never uses files except [files.read, open_folder, load, Writer.recover]
-  claim before Writer.recover(recovered) { recovered.owes_rewind() or Store.plan_undo returned _ }
-
-  var store = load(open_folder(path), :writing)
-  if store.owes_rewind() {
-    writer = Writer.recover(store)
-    store = take writer.store
-  }
-
-  planned = store.plan_undo(number, keeps_later, prefix)
-  (Writer.recover(store), planned)
-}

@@ -13,35 +13,6 @@ pub type Writer {
     if old @is_in_doubt { fails and @is_in_doubt }
   }
 
-// Waits until nobody else has the store open, and then clears up after any crash.
-pub fn Writer.open(path: Path) -> Writer {
-  claim if succeeds { not result.store.owes_rewind() }
-
-  Writer.recover(load(open_folder(path), :writing))
-}
-
-fn Writer.recover(take store: Store) -> Writer {
-  claim if succeeds { not result.store.owes_rewind() }
-
-  // No checkpoint rests on another process's log entries until they've been saved afresh.
-  claim before Store.write_checkpoint(recovered, size) {
-    any logs.rewrite(_, log, copied) returned _ { log == recovered.newest_log() and copied == size }
-  }
-
-  claim before PageFile.flush(_, _) { io.Folder.sync(path: "") returned _ }
-
-  store.folder.sync()  // Whoever saved the control file may have died before it was durable.
-  if store.is_ahead_of_checkpoint() {
-    end = store.newest_interval().end()
-    logs.rewrite(store.folder, store.newest_log(), end)
-    store.write_checkpoint(end)
-  }
-
-  if store.control.rewinding_to is some(target) { store.resume_rewind(target) }
-  store.tidy()
-  Writer { interval: store.newest_interval(), store }
-}
-
 // Makes all the changes or none. If it fails, only opening the store again can tell which.
 pub fn Writer.commit(
   edit self,
