@@ -1,40 +1,37 @@
-// Opening a store, to read it or to write.
+// Opening a store. Every way in takes the same steps:
+//
+// 1. `take_turn` waits for the lock and finishes a killed rewind. It changes nothing else.
+// 2. Anything that may refuse the command comes next, so that a refusal leaves the files untouched.
+// 3. To write, `into_writer` clears up after any other crash.
 part of store
 
 type Access = reading | writing
 
-// Waits for any Writer, and finishes a rewind that was killed. Other readers can go on meanwhile.
-// Drop one Store before you open another, or a Writer that came in between would block you both.
+// Waits for any Writer. Other readers can go on meanwhile. Drop one Store before you open another,
+// or a Writer that came in between would block you both.
 pub fn Store.open(path: Path) -> Store {
   claim if succeeds { not result.owes_rewind() }
 
-  store = load(open_folder(path), :reading)
-  if not store.owes_rewind() { return store }
-
-  _ = take store.lock  // The Writer would wait for this.
-  writer = Writer.recover(load(take store.folder, :writing))
-  take writer.store
+  take_turn(open_folder(path), :reading)
 }
 
-// Waits until nobody else has the store open, and then clears up after any crash.
+// Waits until nobody else has the store open.
 pub fn Writer.open(path: Path) -> Writer {
   claim if succeeds { not result.store.owes_rewind() }
 
-  Writer.recover(load(open_folder(path), :writing))
+  take_turn(open_folder(path), :writing).into_writer()
 }
 
-// Trades this Store for a Writer, given a target that it has previewed. A Writer clears up after a
-// crash as it opens, so if another command got in between, the target is checked again before that.
+// Trades this Store for a Writer, given a target that it has previewed. If another command got in
+// between, the target is checked again.
 pub fn Store.reopen_to_rewind(take self, target: Target) -> Writer {
-  _ = take @lock
-  store = load(take @folder, :writing)
-  has_changed = store.control != @control or store.latest != @latest
-  if has_changed and not store.owes_rewind() { _ = store.preview(target) }
-  Writer.recover(store)
+  (saved, latest) = (copy @control, copy @latest)
+  store = take_turn(@unlock(), :writing)
+  if store.control != saved or store.latest != latest { _ = store.preview(target) }
+  store.into_writer()
 }
 
-// Plans under the Writer's own lock, so that no other command can get in before the commit. A
-// Writer clears up after a crash as it opens, so any refusal has to come before that.
+// Plans under the Writer's own lock, so that no other command can get in before the commit.
 pub fn Writer.open_to_undo(
   path: Path,
   number: Int,
@@ -57,18 +54,48 @@ pub fn Writer.open_to_undo(
   }
 
   // Once the store is open, nothing is written until the plan is made, but to finish a rewind.
-  claim never uses files except [files.read, open_folder, load, Writer.recover]
-  claim before Writer.recover(recovered) { recovered.owes_rewind() or Store.plan_undo returned _ }
+  claim never uses files except [files.read, open_folder, take_turn, Store.into_writer]
+  claim before Store.into_writer(_) { Store.plan_undo returned _ }
 
-  var store = load(open_folder(path), :writing)
-  if store.owes_rewind() {
-    writer = Writer.recover(store)
-    store = take writer.store
+  store = take_turn(open_folder(path), :writing)
+  planned = store.plan_undo(number, keeps_later, prefix)
+  (store.into_writer(), planned)
+}
+
+// A reader that finds a killed rewind has to wait again as a writer, and then keeps that lock.
+fn take_turn(take folder: io.Folder, access: Access) -> Store {
+  claim if succeeds { not result.owes_rewind() }
+
+  // Once the store is loaded, nothing is written but to finish a rewind.
+  claim never uses files except [files.read, load, Store.secure, Store.resume_rewind]
+  claim before Store.secure(store) { store.owes_rewind() }
+  claim before Store.resume_rewind(store, _) { store.owes_rewind() }
+
+  // It overwrites no page until the control file that calls for that is durable.
+  claim before PageFile.flush(_, _) { io.Folder.sync(path: "") returned _ }
+
+  var store = load(folder, access)
+  if store.owes_rewind() and access is :reading { store = load(store.unlock(), :writing) }
+  if store.control.rewinding_to is some(target) {
+    store.secure()
+    store.resume_rewind(target)
   }
 
-  planned = store.plan_undo(number, keeps_later, prefix)
-  (Writer.recover(store), planned)
+  store
 }
+
+// The store has to have taken its turn for writing.
+fn Store.into_writer(take self) -> Writer {
+  proved require not @owes_rewind()
+  claim if succeeds { not result.store.owes_rewind() }
+
+  @secure()
+  @tidy()
+  Writer { interval: @newest_interval(), store: self }
+}
+
+// Gives up the lock, but keeps the folder open for another turn.
+fn Store.unlock(take self) -> io.Folder { take @folder }
 
 // Even a reader may have to finish a rewind. Opening to edit takes no permission to write.
 fn open_folder(path: Path) -> io.Folder {
@@ -105,7 +132,8 @@ fn load(take folder: io.Folder, access: Access) -> Store {
 }
 
 // Readers that keep overlapping would hold the folder's lock forever. So everyone holds a lock on
-// the page file while waiting for that one, and a waiting writer keeps new readers back.
+// the page file while waiting for that one, and a writer that has it keeps new readers back. It's
+// no queue: a writer that's still waiting for the page file can be overtaken by a new reader.
 fn wait_for_turn(folder: io.Folder, access: Access) -> io.Lock {
   turnstile = open_pages(folder, access)
   turnstile.lock(shared: access is :reading)
@@ -153,9 +181,9 @@ fn Store.recover_tail(edit self) {
   @latest = interval.latest()
 }
 
-fn Writer.recover(take store: Store) -> Writer {
-  claim if succeeds { not result.store.owes_rewind() }
-
+// Makes what was loaded durable, and brings the checkpoint up to it, so that writes can build on
+// it.
+fn Store.secure(edit self) {
   // No checkpoint rests on another process's log entries until they've been saved afresh.
   claim before Store.write_checkpoint(recovered, size) {
     any logs.rewrite(_, log, copied) returned _ { log == recovered.newest_log() and copied == size }
@@ -163,14 +191,10 @@ fn Writer.recover(take store: Store) -> Writer {
 
   claim before PageFile.flush(_, _) { io.Folder.sync(path: "") returned _ }
 
-  store.folder.sync()  // Whoever saved the control file may have died before it was durable.
-  if store.is_ahead_of_checkpoint() {
-    end = store.newest_interval().end()
-    logs.rewrite(store.folder, store.newest_log(), end)
-    store.write_checkpoint(end)
+  @folder.sync()  // Whoever saved the control file may have died before it was durable.
+  if @is_ahead_of_checkpoint() {
+    end = @newest_interval().end()
+    logs.rewrite(@folder, @newest_log(), end)
+    @write_checkpoint(end)
   }
-
-  if store.control.rewinding_to is some(target) { store.resume_rewind(target) }
-  store.tidy()
-  Writer { interval: store.newest_interval(), store }
 }
