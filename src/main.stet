@@ -9,7 +9,7 @@ import ./damage { Damaged }
 import ./history { Target }
 import ./node { Record }
 import ./report
-import ./store { Conflicts, OutOfReach, Refusal, Store, Writer }
+import ./store { Conflicts, Expiry, OutOfReach, Refusal, Store, Writer }
 import ./tree { Changes }
 import ./undo
 
@@ -100,11 +100,11 @@ fn read_changes(file: Path?) -> Changes {
 
 fn commit(folder: Path, changes: Changes, options: Committing) -> Text {
   note = as_typed(options.note)
-  commit_and_close(Writer.open(folder), changes, note, may_expire: true)
+  commit_and_close(Writer.open(folder), changes, note, :expire_old)
 }
 
-fn commit_and_close(take writer: Writer, changes: Changes, note: Str, may_expire: Bool) -> Text {
-  made = writer.commit(changes, Clock.now(), note, may_expire)
+fn commit_and_close(take writer: Writer, changes: Changes, note: Str, expiry: Expiry) -> Text {
+  made = writer.commit(changes, Clock.now(), expiry, note)
   writer.checkpoint() catch io.Error(e) {
     io.print_error("settingsdb: the commit is safe in the log, but its pages aren't written: {e}")
   }
@@ -189,7 +189,7 @@ fn undo_commit(folder: Path, number: Int, options: Undoing) -> Text {
   } else {
     (writer, checked) = Writer.open_to_undo(folder, number, options.keep_later, prefix)
     reverts = undo.as_changes(checked.reverts)
-    (commit_and_close(writer, reverts, note, may_expire: false), checked)
+    (commit_and_close(writer, reverts, note, :keep_all), checked)
   }
 
   if not planned.conflicts.is_empty() {

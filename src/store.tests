@@ -20,9 +20,14 @@ fn new_writer(policy: Policy = Policy {}) -> Writer {
   Writer.open("db")
 }
 
+// Commits as `set` does, but with no checkpoint.
+fn Writer.commit_at(edit self, minutes: Int, changes: Changes) -> Commit {
+  @commit(changes, minute(minutes), :expire_old)
+}
+
 fn commit_at(minutes: Int, changes: Changes) -> CommitNumber {
   var writer = Writer.open("db")
-  commit = writer.commit(changes, minute(minutes))
+  commit = writer.commit_at(minutes, changes)
   writer.checkpoint()
   commit.number
 }
@@ -38,9 +43,9 @@ fn flip_byte(path: Path, at: Int) { io.open_to_write(path).write_at(at, [~io.rea
 
 test "a commit survives a power cut, with or without a checkpoint" {
   var writer = new_writer()
-  _ = writer.commit(numbered(0, 500, "old"), minute(1))
+  _ = writer.commit_at(1, numbered(0, 500, "old"))
   if each(true, false) { writer.checkpoint() }
-  _ = writer.commit(numbered(0, 900, "new"), minute(2))
+  _ = writer.commit_at(2, numbered(0, 900, "new"))
   if each(true, false) { writer.checkpoint() }
   _ = take writer
 
@@ -58,7 +63,7 @@ test "a power cut that tears pages leaves a commit whole or not made" {
   var was_acknowledged = false
   {
     var writer = Writer.open("db")
-    _ = writer.commit(numbered(0, 600, "new"), minute(each(2, 20)))
+    _ = writer.commit_at(each(2, 20), numbered(0, 600, "new"))
     was_acknowledged = true
     writer.checkpoint()
   } catch io.Error(_) {}
@@ -75,7 +80,7 @@ test "a power cut that tears pages leaves a commit whole or not made" {
 fn commit_without_sync(changes: Changes) -> io.File {
   var writer = Writer.open("db")
   start = writer.interval.end()
-  _ = writer.commit(changes, writer.store.latest.time)
+  _ = writer.commit(changes, writer.store.latest.time, :expire_old)
 
   log = io.open_to_write(log_path(writer.store.newest_log()))
   written = log.read_all()
@@ -97,13 +102,13 @@ test "once a reader has seen a killed writer's commit, it survives a power cut" 
 
 test "a failed commit that the history left out, or a rewind went back past, doesn't come back" {
   var writer = new_writer()
-  _ = writer.commit(numbered(0, 1, "old"), minute(1))
+  _ = writer.commit_at(1, numbered(0, 1, "old"))
   writer.checkpoint()
 
   // The entry reaches the disk though its sync fails, and cutting it off again doesn't.
   Fs.failing_syncs = 2
   Fs.false_sync_failures = 1
-  expect writer.commit(numbered(0, 1, "bad"), minute(2)) fails io.Error { .. }
+  expect writer.commit_at(2, numbered(0, 1, "bad")) fails io.Error { .. }
   _ = take writer
 
   if each(true, false) {
@@ -118,12 +123,12 @@ test "a failed commit that the history left out, or a rewind went back past, doe
 
 test "a writer whose commit failed doesn't take the one before for the latest" {
   var writer = new_writer()
-  _ = writer.commit(numbered(0, 1, "old"), minute(1))
+  _ = writer.commit_at(1, numbered(0, 1, "old"))
   writer.checkpoint()
 
   // The entry is written, but syncing it and cutting it off both fail.
   Fs.failing_changes = [1, 0]
-  expect writer.commit(numbered(0, 1, "bad"), minute(2)) fails io.Error { .. }
+  expect writer.commit_at(2, numbered(0, 1, "bad")) fails io.Error { .. }
   disarm_faults()
 
   _ = writer.rewind(:commit(1)) catch Refusal(_) { rewind_to(1) }
@@ -148,7 +153,7 @@ test "pages that a failed checkpoint added to the file are really saved by the n
   _ = new_writer()
   _ = commit_at(1, numbered(0, 300, "old"))
   var writer = Writer.open("db")
-  _ = writer.commit(numbered(0, 900, "new"), minute(2))
+  _ = writer.commit_at(2, numbered(0, 900, "new"))
   Fs.failing_syncs = 1
   expect writer.checkpoint() fails io.Error { .. }
   _ = take writer
@@ -161,10 +166,10 @@ test "pages that a failed checkpoint added to the file are really saved by the n
 
 test "a commit whose pages find the disk full can still be read" {
   var writer = new_writer()
-  _ = writer.commit(numbered(0, 500, "new"), minute(1))
+  _ = writer.commit_at(1, numbered(0, 500, "new"))
   Fs.free_bytes = 0
   expect writer.checkpoint() fails io.Error { reason: :full, .. }
-  expect writer.commit(Changes(), minute(2)) fails Refusal.must_reopen
+  expect writer.commit_at(2, Changes()) fails Refusal.must_reopen
   _ = take writer
   expect has_only(500, "new")
 }
@@ -378,7 +383,7 @@ test "a rewind writes only the pages that changed after its target" {
 test "a rewind can follow commits that have had no checkpoint" {
   var writer = new_writer(Policy { interval_commits: each(2, 1000) })
   for number in 1..=5 {
-    _ = writer.commit(numbered(0, 200 * number, "{number}"), minute(0))
+    _ = writer.commit_at(0, numbered(0, 200 * number, "{number}"))
   }
 
   target = each(0..5)
@@ -466,7 +471,7 @@ test "however the clock jumps, a rewind keeps just the commits up to its time, u
     if rng.below(3) > 0 {
       now += tick * [-20, -3, -1, 0, 0, 1, 1, 2, 4, 20][rng.below(10)]
       var writer = Writer.open("db")
-      _ = writer.commit(Changes(), now)
+      _ = writer.commit(Changes(), now, :expire_old)
       if rng.below(2) == 0 { writer.checkpoint() }
       continue
     }
@@ -557,7 +562,7 @@ test "after fault upon fault, every retained commit can still be had exactly" (s
     {
       var writer = Writer.open("db")
       if is_commit {
-        _ = writer.commit(changes, minute(now))
+        _ = writer.commit_at(now, changes)
         was_acknowledged = true
         if rng.below(3) > 0 { writer.checkpoint() }
       } else {
@@ -603,10 +608,10 @@ test "whichever byte of a log is damaged, a rewind is exact or writes nothing" {
 
 test "a commit that reached the pages, and was then lost from the log, is reported as damage" {
   var writer = new_writer()
-  _ = writer.commit(numbered(0, 300, "good"), minute(1))
+  _ = writer.commit_at(1, numbered(0, 300, "good"))
   writer.checkpoint()
   end = writer.interval.end()
-  _ = writer.commit(numbered(0, 3000, "evil"), minute(2))
+  _ = writer.commit_at(2, numbered(0, 3000, "evil"))
 
   // This is room to overwrite the first pages, but not to add the rest.
   Fs.free_bytes = 5000
@@ -636,7 +641,7 @@ test "after a crash and then damage to the log, what's read is exactly one commi
 ) {
   var rng = random.new(seed), writer = new_writer()
   for number in 1..=2 + rng.below(2) {
-    _ = writer.commit(numbered(0, 600, "{number}"), minute(1))
+    _ = writer.commit_at(1, numbered(0, 600, "{number}"))
     if number == 1 { writer.checkpoint() }
   }
 
@@ -777,7 +782,7 @@ test "whoever commits, recovers or rewinds, every file keeps the store's permiss
     now += rng.below(10)
     var writer = Writer.open("db")
     if rng.below(4) > 0 {
-      _ = writer.commit(numbered(0, 1, "{now}"), minute(now))
+      _ = writer.commit_at(now, numbered(0, 1, "{now}"))
       if rng.below(2) == 0 { writer.checkpoint() }
     } else {
       oldest = writer.store.oldest().number
@@ -803,7 +808,7 @@ fn random_history(edit rng: random.Rng) -> List<Made> {
     }
 
     changes = random_commit(edit rng, past[past.size - 1].model)
-    past.push(Made { ..past[past.size - 1], number: writer.commit(changes, minute(now)).number })
+    past.push(Made { ..past[past.size - 1], number: writer.commit_at(now, changes).number })
     apply_to_model(edit past[past.size - 1].model, changes)
     past.retain(made => made.number >= writer.store.oldest().number)
     if rng.below(2) == 0 { writer.checkpoint() }
@@ -896,7 +901,7 @@ fn check_undos(edit rng: random.Rng, prefix: Str) {
     expect planned == Undo { reverts: differences_of(today, expected), conflicts }
 
     var writer = opened
-    _ = writer.commit(undo.as_changes(planned.reverts), minute(0), may_expire: false)
+    _ = writer.commit(undo.as_changes(planned.reverts), minute(0), :keep_all)
     expect writer.store.list() == records_of(expected)
     today = expected
   }
@@ -937,11 +942,11 @@ test "a key's history takes no more reading than the logs and the pages, whateve
     changes["{number}"] = "v".repeat([1, 1, 200_000][rng.below(3)])
   }
 
-  _ = writer.commit(changes, minute(0))
+  _ = writer.commit_at(0, changes)
   busy = List.filled_by(2, _ => "{2 * rng.below(5) - 1}")
   for _ in 0..40 {
     value: Text? = if rng.below(2) == 0 { "1" } else { none }
-    _ = writer.commit(Map.of_pairs([(busy[rng.below(2)], value)]), minute(10))
+    _ = writer.commit_at(10, Map.of_pairs([(busy[rng.below(2)], value)]))
   }
 
   writer.checkpoint()

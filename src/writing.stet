@@ -13,13 +13,16 @@ pub type Writer {
     if old @is_in_doubt { fails and @is_in_doubt }
   }
 
+// Whether a commit that starts an interval also expires the history that's too old.
+pub type Expiry = expire_old | keep_all
+
 // Makes all the changes or none. If it fails, only opening the store again can tell which.
 pub fn Writer.commit(
   edit self,
   changes: Changes,
   now: Moment,
+  expiry: Expiry,
   note: Str = "",
-  may_expire: Bool = true,
 ) -> Commit {
   claim if succeeds { logs.append returned _ }
   claim if fails and logs.append called { @is_in_doubt }
@@ -52,7 +55,7 @@ pub fn Writer.commit(
 
   // Nothing expires unless the caller allows it, or until the commit is safe in a log.
   claim before control.save(_, saved) {
-    saved.bases[0] == (old @store).oldest() or (may_expire and logs.append returned _)
+    saved.bases[0] == (old @store).oldest() or (expiry is :expire_old and logs.append returned _)
   }
 
   var pages = @store.draft()
@@ -64,7 +67,7 @@ pub fn Writer.commit(
   starts_interval = @store.control.policy.is_over(@interval, now)
   if starts_interval { @start_log() }
   @interval.entries.push(logs.append(@store.folder, @interval, commit, @store.pages, changed))
-  if starts_interval { @store.adopt_log(now, may_expire) }
+  if starts_interval { @store.adopt_log(now, expiry) }
   @store.pages.stage(changed)
   @store.latest = commit
   @is_in_doubt = false
@@ -87,9 +90,9 @@ fn Writer.start_log(edit self) {
 
 // A new log counts for nothing until the control file lists it. So this one save both makes the
 // commit that's in the log and expires history, and neither can happen without the other.
-fn Store.adopt_log(edit self, now: Moment, may_expire: Bool) {
+fn Store.adopt_log(edit self, now: Moment, expiry: Expiry) {
   bases = @control.bases + [@latest]
-  expired = if may_expire { @control.policy.expired_count(bases, now) } else { 0 }
+  expired = if expiry is :expire_old { @control.policy.expired_count(bases, now) } else { 0 }
   @save_control(Control { ..@control, bases: bases[expired..], log_size: 0 })
 
   // The commit stands even if this fails, and the next Writer tries again as it opens.
