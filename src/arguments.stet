@@ -45,10 +45,8 @@ pub data Undoing {
 
 pub Undoing is cli.Cli { only as "--only PREFIX", note as "-m --note TEXT" }
 
-pub fn Undoing.note_for(self, number: Int) -> Text {
-  if @note is some(given) { return given }
-  if @only is [prefix] { "undo {number} only {prefix}" } else { "undo {number}" }
-}
+// The list is only there to catch a repeat. Without `--only`, the prefix is empty, as for `list`.
+pub fn Undoing.prefix(self) -> Str { @only.first() else "" }
 
 type Age = Duration where it >= 0s, "can't be negative"
 

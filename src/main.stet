@@ -9,9 +9,9 @@ import ./damage { Damaged }
 import ./history { Target }
 import ./node { Record }
 import ./report
-import ./store { Conflicts, Expiry, OutOfReach, Refusal, Store, Writer }
+import ./store { Conflicts, OutOfReach, Refusal, Store, Writer }
 import ./tree { Changes }
-import ./undo
+import ./undo_plan { UndoPlan, UndoRequest }
 
 const exit_refused = 1
 const exit_bad_input = 2
@@ -77,7 +77,7 @@ fn run(folder: Path, command: Command) -> Text? {
     :history(none) => report.commits(Store.open(folder).commits())
     :history(some(key)) => report.commits(Store.open(folder).commits_changing(as_typed(key)))
     :rewind(options) => rewind(folder, options)
-    :undo(number, options) => undo_commit(folder, number, options)
+    :undo(number, options) => undo(folder, number, options)
   }
 }
 
@@ -100,16 +100,17 @@ fn read_changes(file: Path?) -> Changes {
 
 fn commit(folder: Path, changes: Changes, options: Committing) -> Text {
   note = as_typed(options.note)
-  commit_and_close(Writer.open(folder), changes, note, :expire_old)
+  var writer = Writer.open(folder)
+  made = writer.commit(changes, Clock.now(), :expire_old, note)
+  close(writer)
+  "commit {made.number}"
 }
 
-fn commit_and_close(take writer: Writer, changes: Changes, note: Str, expiry: Expiry) -> Text {
-  made = writer.commit(changes, Clock.now(), expiry, note)
+// Writes a commit's pages if it can, and lets other commands in.
+fn close(take writer: Writer) {
   writer.checkpoint() catch io.Error(e) {
     io.print_error("settingsdb: the commit is safe in the log, but its pages aren't written: {e}")
   }
-
-  "commit {made.number}"
 }
 
 fn refuse_future(target: Target, now: Moment) {
@@ -154,14 +155,14 @@ fn rewind(folder: Path, options: Rewinding) -> Text {
   report.rewind(work, false)
 }
 
-fn undo_commit(folder: Path, number: Int, options: Undoing) -> Text {
+fn undo(folder: Path, number: Int, options: Undoing) -> Text {
   claim if options.preview {
     Writer.open_to_undo never called and Writer.commit never called
   }
 
   claim Writer.commit.calls.size <= 1
   claim before Writer.commit(_, changes, _, _) {
-    any Writer.open_to_undo returned opened { changes == undo.as_changes(opened.1.reverts) }
+    any Writer.open_to_undo returned opened { changes == undo_plan.as_changes(opened.1.reverts) }
   }
 
   // It commits no key outside the prefix that was typed.
@@ -173,33 +174,39 @@ fn undo_commit(folder: Path, number: Int, options: Undoing) -> Text {
 
   // A preview and a real undo ask for the same plan, and the preview prints that plan's changes.
   spec typed = system.raw_name_bytes(options.only.first() else "")
-  claim before Store.plan_undo(_, undone, keeps_later, prefix) {
-    undone == number and keeps_later == options.keep_later and prefix.bytes == typed
+  claim before Store.plan_undo(_, asked) {
+    asked.commit == number
+      and asked.keeps_later == options.keep_later
+      and asked.prefix.bytes == typed
   }
 
   claim if succeeds and options.preview {
     last Store.plan_undo returned planned and result == report.differences(planned.reverts)
   }
 
-  prefix = as_typed(options.only.first() else "")
-  note = as_typed(options.note_for(number))
-  (output, planned) = if options.preview {
-    previewed = Store.open(folder).plan_undo(number, options.keep_later, prefix)
-    (report.differences(previewed.reverts), previewed)
-  } else {
-    (writer, checked) = Writer.open_to_undo(folder, number, options.keep_later, prefix)
-    reverts = undo.as_changes(checked.reverts)
-    (commit_and_close(writer, reverts, note, :keep_all), checked)
-  }
+  prefix = as_typed(options.prefix())
+  request = UndoRequest { commit: number, prefix, keeps_later: options.keep_later }
+  note = options.note.map(as_typed) else request.default_note()
+  if options.preview { preview_undo(folder, request) } else { make_undo(folder, request, note) }
+}
 
-  if not planned.conflicts.is_empty() {
-    name_conflicts(
-      "these keys have changed again, so the undo leaves them alone",
-      planned.conflicts,
-    )
-  }
+fn preview_undo(folder: Path, request: UndoRequest) -> Text {
+  planned = Store.open(folder).plan_undo(request)
+  warn_of_conflicts(planned)
+  report.differences(planned.reverts)
+}
 
-  output
+fn make_undo(folder: Path, request: UndoRequest, note: Str) -> Text {
+  var (writer, planned) = Writer.open_to_undo(folder, request)
+  made = writer.commit_undo(planned, Clock.now(), note)
+  close(writer)
+  warn_of_conflicts(planned)
+  "commit {made.number}"
+}
+
+fn warn_of_conflicts(planned: UndoPlan) {
+  if planned.conflicts.is_empty() { return }
+  name_conflicts("these keys have changed again, so the undo leaves them alone", planned.conflicts)
 }
 
 fn name_conflicts(message: Str, keys: [Text]) {

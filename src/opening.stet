@@ -32,25 +32,20 @@ pub fn Store.reopen_to_rewind(take self, target: Target) -> Writer {
 }
 
 // Plans under the Writer's own lock, so that no other command can get in before the commit.
-pub fn Writer.open_to_undo(
-  path: Path,
-  number: Int,
-  keeps_later: Bool,
-  prefix: Str = "",
-) -> (Writer, Undo) {
+pub fn Writer.open_to_undo(path: Path, request: UndoRequest) -> (Writer, UndoPlan) {
   // It takes one turn, as a writer, and the plan comes from that turn.
   claim wait_for_turn.calls.size <= 1
   claim before wait_for_turn(_, access) { access is :writing }
-  claim before Store.plan_undo(planner, _, _, _) {
+  claim before Store.plan_undo(planner, _) {
     wait_for_turn returned _ and not planner.owes_rewind()
   }
 
   claim if succeeds {
-    last Store.plan_undo(_, number, keeps_later, prefix) returned planned and planned == result.1
+    last Store.plan_undo(_, request) returned planned and planned == result.1
   }
 
   claim if succeeds {
-    result.1.reverts.all(revert => revert.key.starts_with(prefix))
+    result.1.reverts.all(revert => revert.key.starts_with(request.prefix))
   }
 
   // Once the store is open, nothing is written until the plan is made, but to finish a rewind.
@@ -58,7 +53,7 @@ pub fn Writer.open_to_undo(
   claim before Store.into_writer(_) { Store.plan_undo returned _ }
 
   store = take_turn(open_folder(path), :writing)
-  planned = store.plan_undo(number, keeps_later, prefix)
+  planned = store.plan_undo(request)
   (store.into_writer(), planned)
 }
 

@@ -15,7 +15,7 @@ import ./page_file { PageFile, Pages }
 import ./plan { Recipes }
 import ./policy { Policy }
 import ./tree { Changes, Difference }
-import ./undo { Undo }
+import ./undo_plan { UndoPlan, UndoRequest }
 
 pub table Refusal | message: Str {
   no_store        | "there's no store in that folder"

@@ -886,22 +886,22 @@ fn check_undos(edit rng: random.Rng, prefix: Str) {
       }
     }
 
-    number = past[index].number
+    request = UndoRequest { commit: past[index].number, prefix }
     if not conflicts.is_empty() {
       files = copy Fs.files
-      expect Writer.open_to_undo("db", number, false, prefix) fails Conflicts(refusal)
+      expect Writer.open_to_undo("db", request) fails Conflicts(refusal)
         and refusal.keys == conflicts
       expect Fs.files == files
     }
 
-    keeps_later = not conflicts.is_empty()
-    previewed = Store.open("db").plan_undo(number, keeps_later, prefix)
-    (opened, planned) = Writer.open_to_undo("db", number, keeps_later, prefix)
+    allowed = UndoRequest { ..request, keeps_later: not conflicts.is_empty() }
+    previewed = Store.open("db").plan_undo(allowed)
+    (opened, planned) = Writer.open_to_undo("db", allowed)
     expect previewed == planned
-    expect planned == Undo { reverts: differences_of(today, expected), conflicts }
+    expect planned == UndoPlan { reverts: differences_of(today, expected), conflicts }
 
     var writer = opened
-    _ = writer.commit(undo.as_changes(planned.reverts), minute(0), :keep_all)
+    _ = writer.commit_undo(planned, minute(0))
     expect writer.store.list() == records_of(expected)
     today = expected
   }
@@ -924,8 +924,11 @@ test "a killed rewind is finished before the past is read, or an undo is planned
   flip_byte("db/pages", 8300)
   match each(0..4) {
     0 => expect Store.open("db").look_back(:commit(3)) fails OutOfReach { .. }
-    1 => expect Writer.open_to_undo("db", 3, true) fails OutOfReach { .. }
-    2 => expect Writer.open_to_undo("db", 2, false).1.reverts.size == 600
+    1 => expect Writer.open_to_undo("db", UndoRequest {
+      commit: 3,
+      keeps_later: true,
+    }) fails OutOfReach { .. }
+    2 => expect Writer.open_to_undo("db", UndoRequest { commit: 2 }).1.reverts.size == 600
     else => expect Store.open("db").commits_changing("key00000").size == 2
   }
 

@@ -1,8 +1,18 @@
-// Decides what an undo does with each key that its commit changed.
+// What an undo is asked for, and what it does with each key, as plain values with no store.
 import ./tree { Changes, Difference }
 
+pub data UndoRequest {
+  commit: Int,
+  prefix: Text = "",  // Every key starts with the empty one, so that undoes the whole commit.
+  keeps_later: Bool = false,  // Whether a conflict is left alone, and doesn't stop the undo.
+}
+
+pub fn UndoRequest.default_note(self) -> Text {
+  if @prefix.is_empty() { "undo {@commit}" } else { "undo {@commit} only {@prefix}" }
+}
+
 // Both lists are in order of their keys. A revert goes from today's value to the earlier one.
-pub data Undo { reverts: List<Difference>, conflicts: List<Text> }
+pub data UndoPlan { reverts: List<Difference>, conflicts: List<Text> }
 
 spec fn value_today(change: Difference, since: Changes) -> Text? {
   if since.has(change.key) { since[change.key] } else { change.to }
@@ -10,7 +20,7 @@ spec fn value_today(change: Difference, since: Changes) -> Text? {
 
 // `made` is what the commit changed, and `since` has today's value of each key that's no longer as
 // the commit left it.
-pub fn plan(made: [Difference], since: Changes) -> Undo {
+pub fn decide(made: [Difference], since: Changes) -> UndoPlan {
   // It puts back the keys that hold what the commit gave them, and names those that hold neither
   // that nor what they had before.
   claim result.reverts
@@ -31,17 +41,17 @@ pub fn plan(made: [Difference], since: Changes) -> Undo {
       and made.has(Difference { key: revert.key, from: revert.to, to: revert.from })
   }
 
-  var undo = Undo { reverts: [], conflicts: [] }
+  var planned = UndoPlan { reverts: [], conflicts: [] }
   for change in made {
     today = since.get(change.key) else change.to
     if today == change.to {
-      undo.reverts.push(Difference { key: change.key, from: change.to, to: change.from })
+      planned.reverts.push(Difference { key: change.key, from: change.to, to: change.from })
     } else if today != change.from {
-      undo.conflicts.push(change.key)
+      planned.conflicts.push(change.key)
     }
   }
 
-  undo
+  planned
 }
 
 // The transaction that makes these differences.
@@ -62,8 +72,8 @@ test "only today's value counts, and an absent key isn't an empty one" {
 
   var since = Changes()
   if today != given { since["a"] = today }
-  undo = plan([Difference { key: "a", from: before, to: given }], since)
-  expect undo.reverts
+  planned = decide([Difference { key: "a", from: before, to: given }], since)
+  expect planned.reverts
     == if today == given { [Difference { key: "a", from: given, to: before }] } else { [] }
-  expect undo.conflicts == if today == given or today == before { [] } else { ["a"] }
+  expect planned.conflicts == if today == given or today == before { [] } else { ["a"] }
 }
