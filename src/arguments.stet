@@ -25,6 +25,11 @@ pub type Command =
   | rewind(Rewinding)  // go back to an earlier commit, and discard the later ones
   | undo(commit: Int, Undoing)  // put back what one commit changed, in a new commit
 
+// What a command that takes a target calls the option for a commit's number.
+pub fn Command.commit_option(self) -> Str {
+  if self is :rewind(_) { "--to" } else { "--commit" }
+}
+
 pub data Committing {
   note: Text = "",  // a note to keep with the commit
 }

@@ -1,14 +1,15 @@
 // settingsdb STORE COMMAND
 import cli
 import io
-import json
 import system
 import ./arguments { Arguments, Command, Committing, Looking, Rewinding, Undoing }
 import ./control
 import ./damage { Damaged }
 import ./history { Target }
+import ./messages
 import ./node { Record }
 import ./report
+import ./rollout { BadRollout }
 import ./store { Conflicts, OutOfReach, Refusal, Store, Writer }
 import ./tree { Changes }
 import ./undo_plan { UndoPlan, UndoRequest }
@@ -20,14 +21,14 @@ const exit_store_failed = 3
 data NoSuchKey {}
 data InTheFuture {}
 data Interrupted { cause: io.Error }
-data BadInput { message: Text }
+data NotUtf8 {}
 
 // Returns any lines to print, so that the store isn't locked while a slow reader takes them.
 fn run(folder: Path, command: Command) -> Text? {
   // It opens the store's folder once, and reaches the store's files only from there.
   claim store.open_folder.calls.size + io.Folder.open_or_create.calls.size <= 1
   claim never uses files except [
-    read_changes,
+    rollout.read,
     store.open_folder,
     io.Folder.open_or_create,
     io.Folder.lock,
@@ -64,11 +65,11 @@ fn run(folder: Path, command: Command) -> Text? {
   match command {
     :init(policy) => {
       store.create(folder, policy, Clock.now())
-      "commit 0"
+      report.committed(0)
     }
     :set(key, value, options) => commit(folder, one_change(key, value), options)
     :delete(key, options) => commit(folder, one_change(key, none), options)
-    :apply(file, options) => commit(folder, read_changes(file.path()), options)
+    :apply(file, options) => commit(folder, rollout.read(file.path()), options)
     :get(key, options) => some(get(folder, key, options) else fail NoSuchKey {})
     :list(prefix, options) => report.records(list(folder, prefix else "", options))
     :diff(from, to) => report.differences(Store.open(folder).differences(from, to))
@@ -83,19 +84,11 @@ fn run(folder: Path, command: Command) -> Text? {
 
 // An argument's bytes arrive escaped if they aren't UTF-8, and storing that would change them.
 fn as_typed(argument: Str) -> Text {
-  system.raw_name_bytes(argument).into_text()
-    else fail BadInput { message: "an argument isn't UTF-8" }
+  system.raw_name_bytes(argument).into_text() else fail NotUtf8 {}
 }
 
 fn one_change(key: Str, value: Str?) -> Changes {
   Map.of_pairs([(as_typed(key), value.map(as_typed))])
-}
-
-fn read_changes(file: Path?) -> Changes {
-  input = io.reader_or_stdin(file).read_all() catch e { fail BadInput { message: "{e}" } }
-  json.decode_strict<Changes>(input) catch e {
-    fail BadInput { message: report.bad_rollout(input, e) }
-  }
 }
 
 fn commit(folder: Path, changes: Changes, options: Committing) -> Text {
@@ -103,14 +96,12 @@ fn commit(folder: Path, changes: Changes, options: Committing) -> Text {
   var writer = Writer.open(folder)
   made = writer.commit(changes, Clock.now(), :expire_old, note)
   close(writer)
-  "commit {made.number}"
+  report.committed(made.number)
 }
 
 // Writes a commit's pages if it can, and lets other commands in.
 fn close(take writer: Writer) {
-  writer.checkpoint() catch io.Error(e) {
-    io.print_error("settingsdb: the commit is safe in the log, but its pages aren't written: {e}")
-  }
+  writer.checkpoint() catch io.Error(e) { warn(messages.pages_unwritten(e)) }
 }
 
 fn refuse_future(target: Target, now: Moment) {
@@ -201,22 +192,15 @@ fn make_undo(folder: Path, request: UndoRequest, note: Str) -> Text {
   made = writer.commit_undo(planned, Clock.now(), note)
   close(writer)
   warn_of_conflicts(planned)
-  "commit {made.number}"
+  report.committed(made.number)
 }
 
 fn warn_of_conflicts(planned: UndoPlan) {
-  if planned.conflicts.is_empty() { return }
-  name_conflicts("these keys have changed again, so the undo leaves them alone", planned.conflicts)
+  if not planned.conflicts.is_empty() { warn(messages.conflicts_kept(planned.conflicts)) }
 }
 
-fn name_conflicts(message: Str, keys: [Text]) {
-  io.print_error("settingsdb: {message}:\n{report.keys(keys)}")
-}
-
-// `get` and `list` have their own name for a rewind's --to.
-fn explain(refusal: Refusal, command: Command) -> Text {
-  if command is :rewind(_) { refusal.message } else { refusal.message.replace("--to", "--commit") }
-}
+// Unlike a complaint, this can take several lines.
+fn warn(message: Str) { io.print_error("settingsdb: {message}") }
 
 fn complain(exit_code: u8, message: Str) -> u8 {
   io.report(exit_code, "settingsdb: {system.unquoted_line(message)}")
@@ -237,23 +221,18 @@ fn main() -> u8 {
 
   output = run(given.folder.path(), given.command) catch failure {
     return match failure {
-      NoSuchKey(_) => complain(exit_refused, "there's no such key")
-      Refusal(refusal) => complain(exit_refused, explain(refusal, given.command))
-      OutOfReach(refusal) => complain(exit_refused, report.out_of_reach(refusal))
-      Conflicts(refusal) => {
-        name_conflicts(
-          "these keys have changed again, so it takes --keep-later to undo the rest",
-          refusal.keys,
-        )
+      NoSuchKey(_) => complain(exit_refused, messages.no_such_key)
+      Refusal(e) => complain(exit_refused, messages.refusal(e, given.command.commit_option()))
+      OutOfReach(e) => complain(exit_refused, messages.out_of_reach(e))
+      InTheFuture(_) => complain(exit_refused, messages.in_the_future)
+      Conflicts(e) => {
+        warn(messages.conflicts_refused(e.keys))
         exit_refused
       }
-      InTheFuture(_) => complain(exit_refused, "that time is in the future")
-      Interrupted(e) => complain(
-        exit_store_failed,
-        "{e.cause}. If the rewind had begun, the next command finishes it",
-      )
-      BadInput(bad) => complain(exit_bad_input, bad.message)
-      Damaged(e) => complain(exit_store_failed, "{e.file} is damaged at byte {e.offset}")
+      NotUtf8(_) => complain(exit_bad_input, messages.not_utf8)
+      BadRollout(e) => complain(exit_bad_input, messages.bad_rollout(e))
+      Interrupted(e) => complain(exit_store_failed, messages.rewind_interrupted(e.cause))
+      Damaged(e) => complain(exit_store_failed, messages.damaged(e))
       io.Error(e) => complain(exit_store_failed, "{e}")
     }
   }

@@ -1,8 +1,8 @@
-// What the commands print.
+// What the commands print on standard output. messages.stet has standard error.
 import json
-import ./history { Commit }
+import ./history { Commit, CommitNumber }
 import ./node { Record }
-import ./store { OutOfReach, Reach, Work }
+import ./store { Reach, Work }
 import ./tree { Difference }
 
 // A JSON object with a line for each record, which `apply` can read back.
@@ -26,22 +26,7 @@ fn object<T>(items: [T], line_for: fn(T) -> Text) -> Text {
   "\{\n{lines.join(",\n")}\n}"
 }
 
-pub fn keys(named: [Text]) -> Text { named.map(key_name).join("\n") }
-
-// A key in a message, as a JSON string. Standard error has its own escapes for what's unsafe to
-// print, which aren't JSON, so this leaves it none to make.
-fn key_name(key: Str) -> Text {
-  var name = ""
-  for char in json.quote(key).chars {
-    if char.is_unsafe_to_print() {
-      for unit in "{char}".to_utf16() { name.add(`\u` + unit.hex(4)) }
-    } else {
-      name.push_char(char)
-    }
-  }
-
-  name
-}
+pub fn committed(number: CommitNumber) -> Text { "commit {number}" }
 
 // The time is in full, so that this commit fits it if it's given to --at.
 fn commit(made: Commit) -> Text {
@@ -59,45 +44,6 @@ pub fn rewind(work: Work, is_preview: Bool) -> Text {
     pages written:     {work.pages_written} of {work.target.page_count}
     pages removed:     {work.pages_removed}
     """
-}
-
-pub fn out_of_reach(refusal: OutOfReach) -> Text {
-  "that isn't in the retained history, which has the commits from {refusal.oldest.number} "
-    + "({refusal.oldest.time}) to {refusal.latest.number}, less any that a rewind discarded"
-}
-
-// The key comes from the rollout, since the error's own path is cut short and keeps its escapes, so
-// it could be the name of another key.
-pub fn bad_rollout(rollout: [u8], error: json.Error) -> Text {
-  if error.cause is :invalid | :duplicate_name
-      and error.offset is some(offset)
-      and open_key(rollout[..offset]) is some(key) {
-    place = error.logged_path().cut_text(", line ").1.map(line => " (line {line})") else ""
-    return "{key_name(key)}: {error.reason}{place}"
-  }
-
-  "{error}"
-}
-
-// Given the start of a flat JSON object, returns the key whose value it stops at or in, if any.
-fn open_key(start: [u8]) -> Text? {
-  var member_at = 0, colon_at: Int? = none, is_quoted = false, is_escaped = false
-  for at, byte in start {
-    if is_escaped {
-      is_escaped = false
-      continue
-    }
-
-    match byte {
-      '"' => is_quoted = not is_quoted
-      '\\' => is_escaped = true
-      '{' | ',' if not is_quoted => (member_at, colon_at) = (at + 1, none)
-      ':' if not is_quoted => colon_at = at
-      else => {}
-    }
-  }
-
-  json.unquote(try start[member_at..try colon_at].trim().utf8())
 }
 
 // Returns none if there are no lines.

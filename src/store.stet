@@ -17,14 +17,13 @@ import ./policy { Policy }
 import ./tree { Changes, Difference }
 import ./undo_plan { UndoPlan, UndoRequest }
 
-pub table Refusal | message: Str {
-  no_store        | "there's no store in that folder"
-  already_a_store | "there's already a store in that folder"
-  folder_in_use   | "that folder has other files in it"
-  must_reopen     | "an earlier write failed, so the store has to be opened again"
-  oldest_commit   | "that's the oldest retained commit, so there's no earlier one to compare it with"
-  muddled_time    | "the clock went back past that time, so choose a commit from history and give it to --to"
-}
+pub type Refusal =
+  | no_store
+  | already_a_store
+  | folder_in_use  // A new store's folder has other files in it.
+  | must_reopen    // An earlier write failed, so this Writer can't tell what the files hold.
+  | oldest_commit  // There's no earlier commit to compare it with.
+  | muddled_time   // The clock went back past the time that was asked for.
 
 // Holds its lock until it's dropped. It keeps its folder open, and has no path to it, so it stays
 // with the same files even if the folder is moved.
