@@ -61,6 +61,9 @@ pub fn Writer.open_to_undo(path: Path, request: UndoRequest) -> (Writer, UndoPla
 fn take_turn(take folder: io.Folder, access: Access) -> Store {
   claim if succeeds { not result.owes_rewind() }
 
+  // Opening a store never changes which commit is the oldest.
+  claim if succeeds { last control.load returned loaded and result.oldest() == loaded.bases[0] }
+
   // Once the store is loaded, nothing is written but to finish a rewind.
   claim never uses files except [files.read, load, Store.secure, Store.resume_rewind]
   claim before Store.secure(store) { store.owes_rewind() }
@@ -83,6 +86,7 @@ fn take_turn(take folder: io.Folder, access: Access) -> Store {
 fn Store.into_writer(take self) -> Writer {
   proved require not @owes_rewind()
   claim if succeeds { not result.store.owes_rewind() }
+  claim if succeeds { result.store.oldest() == (old self).oldest() }
 
   @secure()
   @tidy()
@@ -185,6 +189,7 @@ fn Store.secure(edit self) {
   }
 
   claim before PageFile.flush(_, _) { io.Folder.sync(path: "") returned _ }
+  claim if succeeds { @control.bases == old @control.bases }
 
   @folder.sync()  // Whoever saved the control file may have died before it was durable.
   if @is_ahead_of_checkpoint() {

@@ -108,7 +108,7 @@ fn Store.resume_rewind(edit self, target: CommitNumber) {
     taken.target().number == target and (old self).is_rewound_by(taken, written)
   }
 
-  claim if succeeds { not @owes_rewind() }
+  claim if succeeds { not @owes_rewind() and @oldest() == (old self).oldest() }
   claim before control.save(_, saved) { saved.bases[0] == (old self).oldest() }
 
   // The killed rewind may have left any page torn.
