@@ -62,7 +62,9 @@ fn take_turn(take folder: io.Folder, access: Access) -> Store {
   claim if succeeds { not result.owes_rewind() }
 
   // Opening a store never changes which commit is the oldest.
-  claim if succeeds { last control.load returned loaded and result.oldest() == loaded.bases[0] }
+  claim if succeeds {
+    last control.load returned loaded and result.oldest() == loaded.bases[0]
+  }
 
   // Once the store is loaded, nothing is written but to finish a rewind.
   claim never uses files except [files.read, load, Store.secure, Store.resume_rewind]

@@ -1,6 +1,6 @@
 // The engine. A store is a folder with a control file, a file of pages and a log for each interval.
 // A Store reads one, and a Writer also changes it.
-part opening, writing, choosing, rebuilding, rewinding, reach, looking, undoing
+part opening, writing, expiring, choosing, rebuilding, rewinding, reach, looking, undoing
 
 import file_trees
 import io

@@ -41,6 +41,49 @@ fn has_only(count: Int, value: Str) -> Bool {
 
 fn flip_byte(path: Path, at: Int) { io.open_to_write(path).write_at(at, [~io.read(path)[at]]) }
 
+fn rewind_to(number: Int) -> Work { Writer.open("db").rewind(:commit(number)) }
+
+// Commit 1 fills the store. Commits 2 and 3 are in the next interval, and 4 is in a third.
+fn three_intervals() {
+  _ = new_writer()
+  _ = commit_at(0, numbered(0, 400, "first"))
+  _ = commit_at(10, numbered(0, 600, "good"))
+  _ = commit_at(11, numbered(0, 300, "bad"))
+  _ = commit_at(20, numbered(0, 900, "worse"))
+}
+
+fn disarm_faults() {
+  Disk.power_loss_after = -1
+  Fs.failing_changes = []
+  Fs.syncs_before_failure = none
+}
+
+data Made { number: CommitNumber, model: Model }
+
+// Makes random commits and rewinds, and returns a plain copy of each commit that's retained.
+// The last few commits may have had no checkpoint.
+fn random_history(edit rng: random.Rng) -> List<Made> {
+  var writer = new_writer(Policy { keep: 20m }), now = 0
+  var past: List<Made> = [Made { number: 0, model: Map() }]
+  for _ in 0..14 {
+    now += [0, 0, 1, 2, 9][rng.below(5)]
+    if rng.below(6) == 0 {
+      past.truncate(past.size - rng.below(min(past.size, 3)))
+      _ = writer.rewind(:commit(past[past.size - 1].number))
+      writer = Writer.open("db")
+      continue
+    }
+
+    changes = random_commit(edit rng, past[past.size - 1].model)
+    past.push(Made { ..past[past.size - 1], number: writer.commit_at(now, changes).number })
+    apply_to_model(edit past[past.size - 1].model, changes)
+    past.retain(made => made.number >= writer.store.oldest().number)
+    if rng.below(2) == 0 { writer.checkpoint() }
+  }
+
+  past
+}
+
 test "a commit survives a power cut, with or without a checkpoint" {
   var writer = new_writer()
   _ = writer.commit_at(1, numbered(0, 500, "old"))
@@ -207,17 +250,6 @@ test "a page that changes at every commit has one image in each interval" {
     == [0, 1, 1]
 }
 
-test "expired logs are removed, and other people's files aren't" {
-  _ = new_writer(Policy { keep: 25m })
-  io.save("db/1.log", "mine")
-  for step in 1..=9 { _ = commit_at(10 * step, numbered(0, 1, "{step}")) }
-
-  expect io.list_names("db").join(" ")
-    == "000000000006.log 000000000007.log 000000000008.log 1.log control pages"
-}
-
-fn rewind_to(number: Int) -> Work { Writer.open("db").rewind(:commit(number)) }
-
 // A full copy of the store at one commit.
 data Snapshot { number: Int, minutes: Int, model: Model, page_file: List<u8> }
 
@@ -312,15 +344,6 @@ test "a preview counts only the images and commits that the rewind uses" {
 
   expect Store.open("db").preview(:commit(3))
     is Work { pages_written: 2, images_restored: 1, commits_replayed: 1, commits_discarded: 2, .. }
-}
-
-// Commit 1 fills the store. Commits 2 and 3 are in the next interval, and 4 is in a third.
-fn three_intervals() {
-  _ = new_writer()
-  _ = commit_at(0, numbered(0, 400, "first"))
-  _ = commit_at(10, numbered(0, 600, "good"))
-  _ = commit_at(11, numbered(0, 300, "bad"))
-  _ = commit_at(20, numbered(0, 900, "worse"))
 }
 
 test "a rewind that loses power, and loses it again as it resumes, is never seen half done" {
@@ -523,14 +546,6 @@ fn arm_fault(edit rng: random.Rng) -> Bool {
   kind == 0
 }
 
-fn disarm_faults() {
-  Disk.power_loss_after = -1
-  Fs.failing_changes = []
-  Fs.syncs_before_failure = none
-}
-
-data Made { number: CommitNumber, model: Model }
-
 fn shows(past: [Made]) -> Bool {
   store = Store.open("db")
   store.commits().map(commit => commit.number)
@@ -728,31 +743,6 @@ test "a writer waits for the readers that came before it, and for no others" (se
   expect seen == readers.map(((arrival, _)) => if arrival > 205ms { written } else { 1 })
 }
 
-test "a rollout that was made while the clock was reset can be undone once it's put right" {
-  now = 1_000_000
-  create("db", Policy {}, minute(now - 5000))
-  _ = commit_at(now - 3000, numbered(0, 1, "good"))
-  _ = commit_at(1, numbered(0, 1, "bad"))
-  _ = commit_at(now, Changes())
-  expect rewind_to(1).target.number == 1 and has_only(1, "good")
-}
-
-test "however often the clock is reset, the store reaches back as far as it has to in true time" (
-  seed: u32,
-) {
-  var rng = random.new(seed), now = 1000
-  var made_at: List<Int> = [now]
-  create("db", Policy { keep: 20m }, minute(now))
-  for _ in 0..15 {
-    now += [0, 1, 9, 30][rng.below(4)]
-    clock = if rng.below(3) == 0 { rng.below(20) } else { now }
-    _ = commit_at(clock, Changes())
-    made_at.push(now)
-    expect Store.open("db").oldest().number
-      <= (made_at.find_last_where(at => at <= now - 20) else 0)
-  }
-}
-
 // The mode, owner and group.
 fn access_to(name: Str) -> (Int, Int, Int) {
   found = file_details.metadata("db/{name}", follow: false) else panic("the file was just listed")
@@ -793,131 +783,6 @@ test "whoever commits, recovers or rewinds, every file keeps the store's permiss
   }
 }
 
-// Makes random commits and rewinds, and returns a plain copy of each commit that's retained.
-// The last few commits may have had no checkpoint.
-fn random_history(edit rng: random.Rng) -> List<Made> {
-  var writer = new_writer(Policy { keep: 20m }), now = 0
-  var past: List<Made> = [Made { number: 0, model: Map() }]
-  for _ in 0..14 {
-    now += [0, 0, 1, 2, 9][rng.below(5)]
-    if rng.below(6) == 0 {
-      past.truncate(past.size - rng.below(min(past.size, 3)))
-      _ = writer.rewind(:commit(past[past.size - 1].number))
-      writer = Writer.open("db")
-      continue
-    }
-
-    changes = random_commit(edit rng, past[past.size - 1].model)
-    past.push(Made { ..past[past.size - 1], number: writer.commit_at(now, changes).number })
-    apply_to_model(edit past[past.size - 1].model, changes)
-    past.retain(made => made.number >= writer.store.oldest().number)
-    if rng.below(2) == 0 { writer.checkpoint() }
-  }
-
-  past
-}
-
-test "looking back shows just a retained commit's records, and refuses any other" (seed: u32) {
-  var rng = random.new(seed)
-  past = random_history(edit rng)
-  store = Store.open("db")
-  changes = Fs.changes_tried
-  for number in -1..16 {
-    if past.first_where(made => made.number == number) is some(made) {
-      shown = store.look_back(:commit(number))
-      key = key_for(rng.below(key_count))
-      expect shown.list() == records_of(made.model) and shown.get(key) == made.model.get(key)
-    } else {
-      expect store.look_back(:commit(number)) fails OutOfReach { .. }
-    }
-  }
-
-  expect Fs.changes_tried == changes
-}
-
-test "commits differ just as their plain copies do" (seed: u32) {
-  var rng = random.new(seed)
-  past = random_history(edit rng)
-  store = Store.open("db")
-  for index, made in past {
-    other = past[rng.below(past.size)]
-    expect store.differences(made.number, other.number) == differences_of(made.model, other.model)
-    expect store.differences(made.number) == differences_of(made.model, past[past.size - 1].model)
-    if index == 0 {
-      expect store.changed_by(made.number) fails Refusal.oldest_commit
-    } else {
-      expect store.changed_by(made.number) == differences_of(past[index - 1].model, made.model)
-    }
-  }
-}
-
-test "a key's history has just the commits whose plain copies differ at that key" (seed: u32) {
-  var rng = random.new(seed)
-  past = random_history(edit rng)
-  store = Store.open("db")
-  for _ in 0..8 {
-    key = key_for(rng.below(key_count))
-    var expected = List<CommitNumber>()
-    for index, made in past[1..] {
-      if made.model.get(key) != past[index].model.get(key) { expected.push(made.number) }
-    }
-
-    expect store.commits_changing(key).map(commit => commit.number) == expected
-  }
-}
-
-// Makes a few undos in a random history, and compares each with what the plain copies call for.
-fn check_undos(edit rng: random.Rng, prefix: Str) {
-  past = random_history(edit rng)
-  var today = copy past[past.size - 1].model
-  for _ in 0..min(past.size - 1, 3) {
-    index = 1 + rng.below(past.size - 1)
-    (before, given) = (past[index - 1].model, past[index].model)
-    var conflicts = List<Text>(), expected = copy today
-    for key in List.filled_by(key_count, key_for).sorted() {
-      if not key.starts_with(prefix) { continue }
-      if before.get(key) == given.get(key) or today.get(key) == before.get(key) { continue }
-      if today.get(key) != given.get(key) {
-        conflicts.push(key)
-      } else if before.get(key) is some(value) {
-        expected[key] = value
-      } else {
-        _ = expected.swap_remove(key)
-      }
-    }
-
-    request = UndoRequest { commit: past[index].number, prefix }
-    if not conflicts.is_empty() {
-      files = copy Fs.files
-      expect Writer.open_to_undo("db", request) fails Conflicts(refusal)
-        and refusal.keys == conflicts
-      expect Fs.files == files
-    }
-
-    allowed = UndoRequest { ..request, keeps_later: not conflicts.is_empty() }
-    previewed = Store.open("db").plan_undo(allowed)
-    (opened, planned) = Writer.open_to_undo("db", allowed)
-    expect previewed == planned
-    expect planned == UndoPlan { reverts: differences_of(today, expected), conflicts }
-
-    var writer = opened
-    _ = writer.commit_undo(planned, minute(0))
-    expect writer.store.list() == records_of(expected)
-    today = expected
-  }
-}
-
-test "an undo puts back just the keys that hold what its commit gave them" (seed: u32) {
-  var rng = random.new(seed)
-  check_undos(edit rng, "")
-}
-
-test "an undo of one group neither alters nor names a key outside it" (seed: u32) {
-  var rng = random.new(seed)
-  prefix = key_for(rng.below(key_count)).first_bytes([1, 2, 3, 9000][rng.below(4)])
-  check_undos(edit rng, prefix)
-}
-
 test "a killed rewind is finished before the past is read, or an undo is planned" {
   three_intervals()
   control.save(db(), Control { ..control.load(db()), rewinding_to: 2 })
@@ -933,32 +798,4 @@ test "a killed rewind is finished before the past is read, or an undo is planned
   }
 
   expect control.load(db()).rewinding_to is none and has_only(600, "good")
-}
-
-test "a key's history takes no more reading than the logs and the pages, whatever comes and goes" (
-  seed: u32,
-) {
-  // Some of the even keys have long values. The first commit expires, so those are in the page
-  // file.
-  var rng = random.new(seed), writer = new_writer(Policy { keep: 1m }), changes = Changes()
-  for number in 0..8 by 2 {
-    changes["{number}"] = "v".repeat([1, 1, 200_000][rng.below(3)])
-  }
-
-  _ = writer.commit_at(0, changes)
-  busy = List.filled_by(2, _ => "{2 * rng.below(5) - 1}")
-  for _ in 0..40 {
-    value: Text? = if rng.below(2) == 0 { "1" } else { none }
-    _ = writer.commit_at(10, Map.of_pairs([(busy[rng.below(2)], value)]))
-  }
-
-  writer.checkpoint()
-  logged = writer.interval.entries.sum(entry => 1 + entry.pages.size)
-  _ = take writer
-
-  store = Store.open("db")
-  key = "{rng.below(9)}x".first_bytes(1 + rng.below(2))
-  reads_before = Disk.read_at.calls.size
-  _ = store.commits_changing(key)
-  expect Disk.read_at.calls.size - reads_before <= 2 * (logged + store.latest.page_count)
 }

@@ -13,9 +13,6 @@ pub type Writer {
     if old @is_in_doubt { fails and @is_in_doubt }
   }
 
-// Whether a commit that starts an interval also expires the history that's too old.
-pub type Expiry = expire_old | keep_all
-
 // Makes all the changes or none. If it fails, only opening the store again can tell which.
 pub fn Writer.commit(
   edit self,
@@ -88,17 +85,6 @@ fn Writer.start_log(edit self) {
   @interval = History { base: @store.latest }
 }
 
-// A new log counts for nothing until the control file lists it. So this one save both makes the
-// commit that's in the log and expires history, and neither can happen without the other.
-fn Store.adopt_log(edit self, now: Moment, expiry: Expiry) {
-  bases = @control.bases + [@latest]
-  expired = if expiry is :expire_old { @control.policy.expired_count(bases, now) } else { 0 }
-  @save_control(Control { ..@control, bases: bases[expired..], log_size: 0 })
-
-  // The commit stands even if this fails, and the next Writer tries again as it opens.
-  @remove_unlisted_logs() catch io.Error(_) {}
-}
-
 fn Writer.fail_if_in_doubt(self) {
   if @is_in_doubt { fail Refusal.must_reopen }
 }
@@ -151,15 +137,4 @@ fn Store.tidy(self) {
 
   logs.cut(@folder, @newest_log(), @control.log_size)
   @remove_unlisted_logs()
-}
-
-fn Store.remove_unlisted_logs(self) {
-  // No retained interval loses its log.
-  claim before io.Folder.remove(_, removed, _) {
-    any log: LogNumber {
-      removed == logs.file_name(log) and @control.bases.all(base => base.number != log)
-    }
-  }
-
-  logs.remove_all_but(@folder, Set.of(@control.bases.map(base => base.number)))
 }
