@@ -1,6 +1,6 @@
 // Opening a store. Every way in takes the same steps:
 //
-// 1. `take_turn` waits for the lock and finishes a killed rewind. It changes nothing else.
+// 1. `open_in` waits for the lock and finishes a killed rewind. It changes nothing else.
 // 2. Anything that may refuse the command comes next, so that a refusal leaves the files untouched.
 // 3. To write, `into_writer` clears up after any other crash.
 part of store
@@ -12,21 +12,21 @@ type Access = reading | writing
 pub fn Store.open(path: Path) -> Store {
   claim if succeeds { not result.owes_rewind() }
 
-  take_turn(open_folder(path), :reading)
+  open_in(open_folder(path), :reading)
 }
 
 // Waits until nobody else has the store open.
 pub fn Writer.open(path: Path) -> Writer {
   claim if succeeds { not result.store.owes_rewind() }
 
-  take_turn(open_folder(path), :writing).into_writer()
+  open_in(open_folder(path), :writing).into_writer()
 }
 
 // Trades this Store for a Writer, given a target that it has previewed. If another command got in
 // between, the target is checked again.
 pub fn Store.reopen_to_rewind(take self, target: Target) -> Writer {
   (saved, latest) = (copy @control, copy @latest)
-  store = take_turn(@unlock(), :writing)
+  store = open_in(@unlock(), :writing)
   if store.control != saved or store.latest != latest { _ = store.preview(target) }
   store.into_writer()
 }
@@ -49,16 +49,16 @@ pub fn Writer.open_to_undo(path: Path, request: UndoRequest) -> (Writer, UndoPla
   }
 
   // Once the store is open, nothing is written until the plan is made, but to finish a rewind.
-  claim never uses files except [files.read, open_folder, take_turn, Store.into_writer]
+  claim never uses files except [files.read, open_folder, open_in, Store.into_writer]
   claim before Store.into_writer(_) { Store.plan_undo returned _ }
 
-  store = take_turn(open_folder(path), :writing)
+  store = open_in(open_folder(path), :writing)
   planned = store.plan_undo(request)
   (store.into_writer(), planned)
 }
 
 // A reader that finds a killed rewind has to wait again as a writer, and then keeps that lock.
-fn take_turn(take folder: io.Folder, access: Access) -> Store {
+fn open_in(take folder: io.Folder, access: Access) -> Store {
   claim if succeeds { not result.owes_rewind() }
 
   // Opening a store never changes which commit is the oldest.
@@ -84,7 +84,7 @@ fn take_turn(take folder: io.Folder, access: Access) -> Store {
   store
 }
 
-// The store has to have taken its turn for writing.
+// The store has to have been opened for writing.
 fn Store.into_writer(take self) -> Writer {
   proved require not @owes_rewind()
   claim if succeeds { not result.store.owes_rewind() }

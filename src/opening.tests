@@ -2,6 +2,7 @@
 import random
 import system { FakeDisk }
 import tasks
+import ./damage { Damaged }
 import ./workload { numbered }
 
 with Fs, Disk, FileInfo, FileControl = FakeDisk.new()

@@ -1,6 +1,7 @@
 // What a rewind writes, and what's left if it's interrupted.
 import random
 import system { FakeDisk }
+import ./damage { Damaged }
 import ./workload { Model, apply_to_model, numbered, random_changes, records_of }
 
 with Fs, Disk, FileInfo, FileControl = FakeDisk.new()

@@ -5,7 +5,6 @@ part opening, writing, expiring, choosing, rebuilding, rewinding, reach, looking
 import file_trees
 import io
 import ./control { Control }
-import ./damage { Damaged }
 import ./draft { Draft }
 import ./history { Commit, CommitNumber, Entry, History, LogNumber, Target }
 import ./logs { Contents }
