@@ -60,7 +60,7 @@ spec fn is_true_entry(entry: Entry, encoded: [u8], interval: History, changed: P
   every logged: Contents {
     every before: Version {
       every after: Version {
-        if has_encoded(logged, interval.log(), interval.end(), encoded)
+        if has_encoded(logged, interval.base.number, interval.end(), encoded)
             and page_file.holds(before)
             and interval.latest().page_count == before.size <= after.size
             and page_file.overwriting_gives(before, changed, after) {
