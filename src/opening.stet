@@ -79,6 +79,7 @@ fn open_in(take folder: io.Folder, access: Access) -> Store {
   if store.control.rewinding_to is some(target) {
     store.secure()
     store.resume_rewind(target)
+    store.is_cleared_up = true
   }
 
   store
@@ -90,8 +91,11 @@ fn Store.into_writer(take self) -> Writer {
   claim if succeeds { not result.store.owes_rewind() }
   claim if succeeds { result.store.oldest() == (old self).oldest() }
 
-  @secure()
-  @tidy()
+  if not @is_cleared_up {
+    @secure()
+    @tidy()
+  }
+
   Writer { interval: @newest_interval(), store: self }
 }
 

@@ -32,6 +32,7 @@ pub type Store {
   control: Control,
   pages: PageFile,
   pub readonly latest: Commit,
+  is_cleared_up: Bool = false,  // Finishing a killed rewind leaves a Writer nothing to clear up.
 }
 
 const pages_name = "pages"
