@@ -1,80 +1,168 @@
 # settingsdb
 
-A key-value store that rewinds its own file to a recent commit, so that a bad rollout can be undone
-without fetching a backup. It can also show what a commit changed, and undo that commit alone. Keys
-and values are text of any length.
+settingsdb keeps a workstation's settings, as keys and values that are text of any length. Every change
+is a numbered commit. When a bad rollout spoils the settings, you can rewind the store to a recent commit
+without fetching a backup. You can also see what a commit changed, and undo that commit alone.
 
-Build it with `stet build`, which writes tmp/main, and put that on your PATH as `settingsdb`.
+Build it with `stet build`, which writes tmp/main, and put that on your PATH as `settingsdb`. The examples
+below run in order from an empty folder. Your times will differ, and so may the size of the logs.
 
-    settingsdb office init
-    echo '{"net/proxy": "proxy.example", "ui/theme": "light"}' | settingsdb office apply - -m baseline
-    settingsdb office set net/proxy broken -m "bad rollout"
-    settingsdb office reach                     # how far back it can go
-    settingsdb office history                   # the commits that it can go back to
-    settingsdb office rewind --to 1 --preview   # the work, with nothing changed
-    settingsdb office rewind --to 1
-    settingsdb office get net/proxy             # proxy.example
-    settingsdb office delete ui/theme
-    settingsdb office list net/
+## Rewinding a bad rollout
 
-- In place of `--to`, give `--ago 1h` or `--at 2027-01-08T09:00:00Z` for the latest commit at or before
-  that time. If that one was discarded, it picks the retained commit before it. **A rewind discards the
-  later commits for good,** and can't be undone.
-- A time picks the highest-numbered retained commit that's dated at or before it. If a lower-numbered
-  one is dated after it, the clock has muddled that time, and it's refused: choose a commit from
-  `history`, and give it to `--to`. Any other time goes by the dates as they stand, so it can still
-  pick a commit that's dated 1970. If the clock has been wrong, preview first.
-- `apply` commits a JSON object as one transaction, in which `null` deletes a key. `list` prints the
-  same form. If a setting is wrong, `apply` commits nothing, and names its key but never its value, as
-  in `"net/port": must be a string (line 3)`.
-- `init` takes `--interval` (5m), `--interval-commits` (1000) and `--keep` (24h). Shorter intervals
-  save more images and replay less.
+Make a store in the folder `office`, and commit two rollouts to it. A rollout is a JSON object, which
+`apply` commits as one transaction, from a file or from standard input. A `null` deletes its key.
+
+```console
+$ settingsdb office init
+commit 0
+$ echo '{"net/proxy": "good", "sec/lock": "15m", "ui/theme": "light"}' | settingsdb office apply - -m baseline
+commit 1
+$ echo '{"net/proxy": "broken", "sec/lock": null}' | settingsdb office apply - -m "bad rollout"
+commit 2
+$ settingsdb office get net/proxy
+broken
+```
+
+See how far back the store can go, and preview the rewind, which changes nothing.
+
+```console
+$ settingsdb office reach
+reaches back 0s
+oldest:   commit 0 at 2027-01-08T15:03:20.475585Z
+latest:   commit 2 at 2027-01-08T15:03:20.495035Z "bad rollout"
+logs:     1 interval in 370 bytes
+interval: 5m or 1,000 commits
+keep:     24h
+$ settingsdb office history
+commit 0 at 2027-01-08T15:03:20.475585Z
+commit 1 at 2027-01-08T15:03:20.483658Z "baseline"
+commit 2 at 2027-01-08T15:03:20.495035Z "bad rollout"
+$ settingsdb office rewind --to 1 --preview
+would rewind to commit 1 at 2027-01-08T15:03:20.483658Z "baseline"
+starting from commit 0 at 2027-01-08T15:03:20.475585Z
+images restored:   0
+commits replayed:  1
+commits discarded: 1
+pages written:     1 of 2
+pages removed:     0
+```
+
+Then rewind. **This discards the later commits for good,** and can't be undone.
+
+```console
+$ settingsdb office rewind --to 1
+rewound to commit 1 at 2027-01-08T15:03:20.483658Z "baseline"
+starting from commit 0 at 2027-01-08T15:03:20.475585Z
+images restored:   0
+commits replayed:  1
+commits discarded: 1
+pages written:     1 of 2
+pages removed:     0
+$ settingsdb office list
+{
+  "net/proxy": "good",
+  "sec/lock": "15m",
+  "ui/theme": "light"
+}
+```
+
+In place of `--to`, you can give `--ago 1h` or `--at 2027-01-08T09:00:00Z`. A time picks the
+highest-numbered retained commit that's dated at or before it. If a lower-numbered one is dated after it,
+the clock has muddled that time, and it's refused, so choose a commit from `history` instead. Any other
+time goes by the dates as they stand, even 1970. If the clock has been wrong, preview first.
+
+`init` takes `--keep` (24h), which is how far back the store has to reach. It saves a page's earlier image
+at most once in an interval, which ends after `--interval` (5m) or `--interval-commits` (1000). Shorter
+intervals save more images and replay less.
+
+## Finding a bad rollout
+
+This time, someone changes a setting after the rollout, so a rewind would lose their work. The rollout is
+commit 3, since a discarded commit's number is never used again.
+
+```console
+$ echo '{"net/proxy": "broken", "sec/lock": "5m", "ui/theme": "dark"}' | settingsdb office apply - -m "second try"
+commit 3
+$ settingsdb office set ui/theme blue
+commit 4
+$ settingsdb office history net/proxy
+commit 1 at 2027-01-08T15:03:20.483658Z "baseline"
+commit 3 at 2027-01-08T15:03:20.538177Z "second try"
+$ settingsdb office show 3
+{
+  "net/proxy": {"from": "good", "to": "broken"},
+  "sec/lock": {"from": "15m", "to": "5m"},
+  "ui/theme": {"from": "light", "to": "dark"}
+}
+$ settingsdb office get net/proxy --commit 1
+good
+```
+
+`get` and `list` take `--commit`, `--at` or `--ago`. They pick and refuse targets as a rewind does, and
+answer as they would after it. `diff` prints the same form as `show`, for two commits, or for one against
+the latest. An absent key is `null` there, and setting a key to the value that it had is no change.
+
+The oldest retained commit has nothing before it, so `show` and `undo` refuse it, and `history KEY` never
+lists it. Looking and previewing need no more permission or room than `get` does.
+
+## Undoing it alone
+
+`undo N` makes one new commit, and discards nothing. Of the keys that N changed, it puts back those that
+still hold what N gave them, and leaves those that are already as they were before N. Any other key that N
+changed is a conflict. Then `undo` commits nothing, and names those keys on standard error, but never
+their values.
+
+```console
+$ settingsdb office undo 3
+settingsdb: these keys have changed again, so it takes --keep-later to undo the rest:
+"ui/theme"
+```
+
+`--only PREFIX` undoes one group of keys. The others keep today's values, never stop the undo and are
+never named. A preview shows the change from today's records to what the undo would leave.
+
+```console
+$ settingsdb office undo 3 --only net/ --preview
+{
+  "net/proxy": {"from": "broken", "to": "good"}
+}
+$ settingsdb office undo 3 --only net/
+commit 5
+```
+
+`--keep-later` leaves the conflicts alone, and undoes the rest. An undo never overwrites later work, so
+give `diff` the commit before the rollout to see what still differs.
+
+```console
+$ settingsdb office undo 3 --keep-later
+settingsdb: these keys have changed again, so the undo leaves them alone:
+"ui/theme"
+commit 6
+$ settingsdb office diff 1
+{
+  "ui/theme": {"from": "light", "to": "blue"}
+}
+```
+
+- An undo's commit is noted `undo N`, or `undo N only PREFIX`, unless you give `-m`. It can be undone or
+  rewound like any other.
+- A prefix matches as it does for `list PREFIX`, so `net` also covers `network/name`. A key that N didn't
+  change keeps today's value and is no conflict, even under the prefix.
+- An undo never expires history, so every group of an old rollout stays in reach until the next `set`,
+  `delete` or `apply`.
+
+## Using it in a script
+
+- `delete KEY` removes one setting, and `--help` lists every command. What `list` prints can be given to
+  `apply`.
+- If a setting is wrong, `apply` commits nothing, and names its key but never its value, as in
+  `"net/port": must be a string (line 3)`.
 - It exits with 1 for a refusal, a missing key or a missing store, so only the message tells an unset key
   from a wrong path. It exits with 2 for bad arguments or input, and 3 for a failing disk or a damaged
   store. If only its output is lost, the work is still done, and it exits with 101, or 141 for a closed pipe.
 - Put `--` before a key or a value that starts with a dash. Without it, `set flags -h` prints the help,
-  commits nothing and exits with 0.
+  commits nothing and exits with 0. For such a prefix, write `--only=-x`.
 - A repeated option takes its last value, even `--to`. Only a second `--only` is refused.
-
-## Finding a bad rollout, and undoing it alone
-
-    settingsdb office history net/proxy         # the commits that changed this key
-    settingsdb office show 2                    # what commit 2 changed
-    settingsdb office diff 1                    # commit 1 against the latest, or give a second number
-    settingsdb office get net/proxy --commit 1  # or --at or --ago, and `list` takes them too
-    settingsdb office undo 2 --preview          # what would change, as `diff` prints it
-    settingsdb office undo 2
-
-- `get` and `list` pick and refuse targets as a rewind does, and answer as they would after it.
-- `diff` and `show` print a JSON object with a line for each key that differs, such as
-  `"net/proxy": {"from": "good", "to": null}`. An absent key is `null`. Setting a key to the value that
-  it already had is no change.
-- `undo N` makes one new commit, noted `undo N` unless you give `-m`, and discards nothing. Of the keys
-  that N changed, it puts back those that hold what N gave them, and leaves those that are already as
-  they were before N. The commit is made even if it changes nothing, and can be undone or rewound.
-- Any other key that N changed is a conflict. Then `undo` commits nothing, exits with 1, and names
-  those keys on standard error, never their values. With `--keep-later` it names them, leaves them
-  alone and undoes the rest.
-- An undo never expires history, so every group of an old rollout stays in reach until the next `set`,
-  `delete` or `apply`.
-- The oldest retained commit has nothing before it, so `show` and `undo` refuse it, and `history KEY`
-  never lists it.
-- Looking and previewing need no more permission or room than `get` does.
-
-## Undoing one group of a rollout
-
-    settingsdb office undo 2 --only net/ --preview
-    settingsdb office undo 2 --only net/        # the rollout's sec/ settings stay
-    settingsdb office undo 2                    # later, the rest of it, or give another --only
-
-- `--only PREFIX` undoes just what N did to the keys that start with PREFIX, in one commit that's noted
-  `undo N only PREFIX` unless you give `-m`. The prefix matches as for `list`, so `net` also covers
-  `network/name`. Write `--only=-x` for one that starts with a dash.
-- Other keys keep today's values, never stop the undo and are never named. Under the prefix, conflicts,
-  `--keep-later` and `--preview` work as above.
-- `list PREFIX` then prints what it did before N, **except for later work, which an undo never
-  overwrites.** A key that N didn't change keeps today's value and is no conflict, even under the prefix.
-  To see what still differs, give `diff` the commit before N.
 
 ## Limits
 
