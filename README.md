@@ -205,9 +205,6 @@ reads both trees' branches, and decodes only the leaves that differ. `history KE
 oldest commit in memory, and replays all the retained redo once. It reads a node of the tree again only
 if that node has changed.
 
-The engine is src/store.stet and its parts: `create`, `Store` for reading, and `Writer` for `commit`,
-`checkpoint` and `rewind`. src/main.stet drives it.
-
 On a million records (68 MB of pages), `get` took 1 ms, `set` 4 ms, a rollout that changed them all
 1 s and 450 MB of memory, and rewinding that under half a second. A commit or a rewind holds the pages
 that it changes in memory, and `list` holds its output.
@@ -217,135 +214,49 @@ about 5 ms, and `undo` 12 ms, with or without `--only`. A change that's only nea
 longer than a page can add up to 20 ms. `show` of a rollout that changed them all took 0.6 s and
 460 MB, and `history KEY` over 10,000 small commits under half a second, even beside a 10 MB value.
 
-## What's proved
+## What's proved, and what's only tested
 
-Each heading is a rule in NOTES.md, and the lines under it say which part is proved. They share these gaps:
+Each proof is about one call, and none models a crash. They suppose that a store's files belong together
+and that nothing else changes them, and that its logs read back as they were written, in order. What they
+say of the stored data stops at pages. Within those limits, these things are proved:
 
-- Each proof is about one call, and none models a crash.
-- They suppose that the files in the store's folder belong together, and that nothing else changes them.
-- What's proved of the stored data stops at pages. The B+ tree that keeps records in them is only tested.
-- Reading the options and rollouts, and laying out what's printed, are only tested.
+- **A rewind is exact.** A commit's log entry truly records the pages that it changed. The pages that are
+  rebuilt from such entries, for a rewind or a look at the past, give exactly the target's pages.
+- **It's sparing.** A rewind restores only pages that the logs list as changed after its target, and a
+  commit saves a page's image only at the page's first change in an interval.
+- **The right commit is picked.** It's the last retained one that fits, and a target is out of reach only
+  if none does. For a time, just the commits up to that one are dated at or before it, and the time is
+  called muddled only if no commit divides them that way.
+- **Writes come in a safe order.** A commit succeeds only after its log is synced. A rewind saves its
+  target, then writes and syncs the pages, and cuts the logs last. No store is opened with a rewind still
+  marked as unfinished.
+- **Only `set`, `delete` and `apply` expire history,** and only once their commit is in a synced log. The
+  oldest commit that an expiry leaves is at least `--keep` old, by the times that the clock gave.
+- **Looking writes nothing.** Once the store is open, a preview, a look at the past and a comparison only
+  read. A rewind then writes nothing until it has rebuilt every page, nor an undo until its plan is accepted.
+- **An undo spares later work.** Given what its commit changed and what has changed since, it plans to put
+  back just the keys under its prefix that hold what the commit gave them. It commits nothing but that
+  plan. A preview prints the plan for the same request.
+- **A command opens the store's folder at most once,** and reaches the store's files only through it.
 
-A checkpoint, below, is the step that writes logged commits to the page file.
+The rest is only tested, which includes:
 
-**1. A rewind is exact.**
-- A commit's log entry truly records each page that it changed: an image is the page that it replaced,
-  and the redo turns that page into the new one.
-- If the logs hold such entries, the pages that a rewind rebuilds, written over those of any later
-  commit, give exactly the target's pages. It leaves out no interval, and writes every one of those
-  pages to its own block before it syncs.
-- A writer whose commit failed as it was being logged refuses to rewind, commit or checkpoint.
-- That a log's entries read back as they were written, and that the page file holds the latest
-  commit's pages from one command to the next, are only tested.
+- The B+ tree, and so that the right pages give the right records. So are the changes that `diff`, `show`,
+  `history KEY` and `undo` find, and a preview's counts. Random histories are compared with plain copies.
+- That the order of writes is enough to survive kills, power cuts, torn writes and failing disks, and that
+  the next command finishes a killed rewind with the right target.
+- That the logs read back in order, that a commit lists only pages that really differ, and that opening a
+  store for a look or a refusal changes no file.
+- Commands that run at once, a folder that's moved, a clock that jumps, damaged files and permissions.
+- Reading options and rollouts, the keys that messages name, and all that's printed.
 
-**2. A killed rewind is finished first.**
-- A rewind saves its target before it overwrites pages, syncs before it records that it's done, and
-  cuts the logs last. A store is never opened with a rewind still marked as unfinished.
-- Given its target, finishing a rewind is exact in the sense of rule 1, and relies on no page of the
-  file. That the next command finishes it with the target that was saved is only tested.
+Checksums are checked at run time, on every page, part of a log and control file that's read.
 
-**3. Unchanged pages aren't written.**
-- A rewind restores only pages that the logs list as changed after its target. That a commit lists
-  only pages that really differ is only tested. If a checkpoint was left unfinished, the rewind writes
-  those pages too, first.
+## Finding your way in the code
 
-**4. A target that's out of reach is refused, and untouched.**
-- Of the commits in the retained logs, a rewind or a preview picks the last with the number asked for,
-  or the last at or before the time. It says that the target is out of reach only if there's none.
-- Once the store is open, a preview only reads, and a rewind writes nothing until it has found its
-  target and rebuilt every page.
-- These are only tested: reading the commits from the logs, refusing a future time, that opening the
-  store for a preview or a refusal changes no file, and that a sound store is never reported as damaged.
+src/main.stet runs the commands, and src/store.stet is the engine, with a part for each job, such as
+opening.stet, choosing.stet and expiring.stet. A file's tests are beside it, and src/commands/ tests whole
+commands on a simulated machine. The scripts in test/ run the built program, on these examples and on a
+million records. Those in slow/ time long histories, and are run by hand. NOTES.md has the finer rules.
 
-**5. One image per interval.**
-- Given the interval's earlier entries, a commit saves a page's image just when the page existed and
-  hadn't yet changed in the interval.
-
-**6. Commits last.**
-- A commit succeeds only after its log has been added to and synced, and, if the log is new, listed in
-  `control`. Reads get just the changed pages that it logged.
-- After a crash, a commit that's only in the log is accepted only once that log and the folder are
-  synced. The pages that are rebuilt for it are exact, in the sense of rule 1, and the log is saved afresh
-  before they're written.
-- A checkpoint doesn't rely on pages that a failed one added to the file, and syncs before it's recorded.
-- A checkpoint saves its commit's number before it overwrites pages, and a store with that note never
-  opens at an earlier commit.
-- Telling a whole entry from a torn one, and that reads after a crash always get the rebuilt pages, are
-  only tested.
-
-**7. The reach is kept.**
-- If a commit expires any history, the oldest commit left in `control` is at least `--keep` old, by
-  the times that the clock gave. That this holds in true time across a reset is only tested.
-- A rewind never changes the oldest. Clearing up removes only logs that `control` doesn't list, and
-  cuts the newest only where `control` says that the checkpoint ends.
-
-**8 and 9. A rewind to a time keeps just the commits up to it.**
-- If a rewind to a time, or its preview, succeeds, every retained commit up to the one that it picks is
-  dated at or before that time, and every later one after it. It says that the clock went back only if
-  no choice of commit could do that.
-- That supposes that the logs are in order: each starts where the last one ended, numbers rise, and
-  times go back only at a log's first entry. That a commit keeps a log's times in that order is proved.
-  The rest of the order is only tested. Rule 4 has what's proved of a refusal's files.
-
-**11. What's shown of an earlier commit is what a rewind would leave.**
-- Looking back picks a commit, and refuses a target as out of reach or muddled, by the same rules as a
-  rewind in 4, 8 and 9. The pages that it lays over the file are exact in the sense of rule 1.
-- Comparing two commits, that `show` and `undo` compare N with the commit just before it, and finding a
-  key's history are only tested.
-
-**12. An undo spares later work.**
-- Given what a commit changed and what has changed since, an undo's plan puts back just the keys that
-  hold what the commit gave them. Its conflicts are just those that hold neither that nor their earlier
-  value, and it's refused for them only without `--keep-later`. Finding those changes is only tested.
-- An undo takes the writer's lock once, and makes its plan after that. It makes at most one commit,
-  of just that plan. That the lock keeps other commands out until then is only tested.
-
-**13. Looking, previewing and being refused touch nothing.**
-- Once the store is open, looking back, comparing, finding a key's history and planning an undo only
-  read. An undo's preview never commits, and a real one writes nothing until its plan has been
-  accepted, except to finish a killed rewind. That opening the store changes no file is only tested.
-
-**14. An undo with `--only` stays under its prefix.**
-- Every key in the transaction that it commits starts with the prefix that was typed, and so does every
-  conflict. Of the changes that were found for the commit, it plans for all of those under the prefix.
-
-**15. Its preview shows what it would change.**
-- A preview and a real undo ask for a plan with the same commit, prefix and `--keep-later`. The preview
-  prints that plan's changes, and any commit that the real undo makes has just those changes.
-- That a store gives both the same plan, and that an undo which succeeds has made its commit, are only
-  tested.
-
-**16. Only a `set`, `delete` or `apply` that was made expires history.**
-- No other command, apart from `init`, saves a `control` whose oldest commit differs from the one that
-  it read. Those three save one only after their commit has been added to a log and synced.
-- That history has expired after a kill or a failure only if the commit then reads back is only tested.
-
-**17. A commit is whole in one store, even if its folder is moved.**
-- A command opens the store's folder at most once. Apart from reading a rollout, it reaches files only
-  through that open folder. That this keeps it in one store as the folder moves is only tested.
-
-## What's only tested or checked
-
-- **Tested:** that the parts add up to exactly the chosen commit's records, and every count in a
-  preview. Random commits and rewinds are compared with a plain map, and with a byte-for-byte copy of
-  the page file at each commit.
-- **Tested:** that the proved order of writes is enough to survive kills, power cuts, torn writes and
-  failing disks during commits, rewinds and recovery, singly and in long runs with a clock that jumps.
-  test/killed.sh kills the real program as it rewinds a million records.
-- **Tested:** what `get`, `list`, `diff`, `show`, `history KEY` and `undo` find, against a plain map of
-  each commit in random histories, and undos that race other commands or meet faults. test/undo.sh
-  runs them on a million records, and slow/history.sh, which the gate leaves out, on 10,000 commits.
-- **Tested:** `undo --only`, against those plain maps, in races and on a million records.
-- **Tested:** rule 10, that the key which `apply` names is a wrong one, and that no value is shown, on
-  random rollouts with awkward keys.
-- **Tested:** rule 18, that `apply` and `undo` name a key alike and that it reads back, on random keys and
-  on every character that's unsafe to print.
-- **Tested:** swapping the store's folder before each of a command's file operations. test/moved.sh swaps
-  it under the real program, as it commits a million settings.
-- **Tested:** how much `history KEY` reads, as keys come and go among long values. test/wallpaper.sh times
-  it over 1,000 commits, and slow/wallpaper.sh over 10,000.
-- **Tested:** damaged files, commands that run at once and take turns, the files' permissions, and
-  what the commands print.
-- **Checked at run time:** the checksum of each page, image, redo, index and control file that's read,
-  and of a page after each step of a replay. Also that no page is waiting for a checkpoint when a
-  rewind overwrites the file.
+To check a change, run `stet prove --thorough` and then `stet test --thorough --scripts`.
