@@ -109,8 +109,8 @@ lists it. Looking and previewing need no more permission or room than `get` does
 
 `undo N` makes one new commit, and discards nothing. Of the keys that N changed, it puts back those that
 still hold what N gave them, and leaves those that are already as they were before N. Any other key that N
-changed is a conflict. Then `undo` commits nothing, and names those keys on standard error, but never
-their values.
+changed is a conflict. Then `undo` commits nothing, and names those keys on standard error, one to a line,
+but never their values.
 
 ```console
 $ settingsdb office undo 3
@@ -232,8 +232,9 @@ say of the stored data stops at pages. Within those limits, these things are pro
   marked as unfinished.
 - **Only `set`, `delete` and `apply` expire history,** and only once their commit is in a synced log. The
   oldest commit that an expiry leaves is at least `--keep` old, by the times that the clock gave.
-- **Looking writes nothing.** Once the store is open, a preview, a look at the past and a comparison only
-  read. A rewind then writes nothing until it has rebuilt every page, nor an undo until its plan is accepted.
+- **Looking writes nothing.** Once the store is open, a preview, a past `get` or `list`, `diff`, `show` and
+  `history KEY` only read. A rewind then writes nothing until it has rebuilt every page, nor an undo until
+  its plan is accepted.
 - **An undo spares later work.** Given what its commit changed and what has changed since, it plans to put
   back just the keys under its prefix that hold what the commit gave them. It commits nothing but that
   plan. A preview prints the plan for the same request.
